@@ -1,0 +1,53 @@
+// The pitch, and where the ball and the players are on it.
+//
+// Lengths are whole tenths of a meter, so that no rounding can differ between a position and its
+// mirror image. The center spot is (0, 0). The home team attacks toward +y, with +x on its right.
+
+pub const meter = 10
+const half_width = 340
+const half_length = 525
+
+pub type X = Int where -half_width <= it <= half_width
+pub type Y = Int where -half_length <= it <= half_length
+pub data Point { x: X, y: Y }
+
+pub type Team = home | away
+
+// Both teams start in a 4-4-2, given here in meters, with h9 about to kick off.
+pub table Player | team: Team | start_x: Int | start_y: Int {
+  h1             | :home      | 0            | -50
+  h2             | :home      | 24           | -32
+  h3             | :home      | -24          | -32
+  h4             | :home      | 8            | -36
+  h5             | :home      | -8           | -36
+  h6             | :home      | -8           | -20
+  h7             | :home      | 24           | -16
+  h8             | :home      | 8            | -20
+  h9             | :home      | 0            | -1
+  h10            | :home      | -10          | -3
+  h11            | :home      | -24          | -16
+  a1             | :away      | 0            | 50
+  a2             | :away      | -24          | 32
+  a3             | :away      | 24           | 32
+  a4             | :away      | -8           | 36
+  a5             | :away      | 8            | 36
+  a6             | :away      | 8            | 20
+  a7             | :away      | -24          | 16
+  a8             | :away      | -8           | 20
+  a9             | :away      | 0            | 10
+  a10            | :away      | 10           | 10
+  a11            | :away      | 24           | 16
+}
+
+pub data Position { ball: Point, players: [Point; 22] }
+
+pub fn Position.at(self, player: Player) -> Point { @players[Int(player)] }
+
+pub fn kickoff() -> Position {
+  var players = [Point { x: 0, y: 0 }; 22]
+  for player in Player.all {
+    players[Int(player)] = Point { x: player.start_x * meter, y: player.start_y * meter }
+  }
+
+  Position { ball: Point { x: 0, y: 0 }, players }
+}

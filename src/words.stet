@@ -1,0 +1,28 @@
+// The names and words that people type. They're shown to others, so none can hold a character that
+// would split a line or a field of the protocol.
+import unicode
+
+const max_name_size = 64
+const max_language_size = 35
+
+pub type Name = Text where is_name(it)
+
+// A tag such as `es` or `pt-br`.
+pub type Language = Text where is_language(it)
+
+fn is_name(text: Str) -> Bool {
+  1 <= text.size <= max_name_size
+    and text.char_list().all(c => is_safe_to_show(c) and not is_blank(c))
+}
+
+fn is_language(text: Str) -> Bool {
+  1 <= text.size <= max_language_size and text.bytes.all(c => c is 'a'..='z' | '0'..='9' | '-')
+}
+
+fn is_safe_to_show(c: Char) -> Bool { not c.is_unsafe_to_print() and c is not '|' | '=' }
+
+fn is_blank(c: Char) -> Bool { unicode.trim("{c}").is_empty() }
+
+expect Name.of("Müller") is not none
+expect Name.of(each("", "a b", "a\u{a0}b", "a|b", "a\rb", "a\u{202e}b", "a".repeat(65))) is none
+expect Language.of(each("", "ES", "e s")) is none
