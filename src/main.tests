@@ -1,5 +1,8 @@
 // These tests run the real main on a simulated network, disk and clock.
-import server/scenarios { write_bytes }
+import tasks
+import server/scenarios {
+  checkpoint, power_loss, send_sigterm, set_disk_fault, start, wait, write_bytes,
+}
 
 with scenarios
 
@@ -10,8 +13,17 @@ fn with_server(scenario: fn()) {
 // Sends a line on the named connection, which stays open, and returns the lines that arrive.
 fn send(connection: Str, line: Str) -> List<Text> { exchange(connection, "{line}\n") }
 
+fn receive(connection: Str) -> List<Text> { exchange(connection, "") }
+
 fn exchange(connection: Str, text: Str) -> List<Text> {
   write_bytes(connection, text, 1s).bytes().utf8_lossy().lines().map(line => "{line}")
+}
+
+// Joins on a connection of the same name, and returns the board's lines.
+fn join(name: Str, language: Str = "en") -> List<Text> {
+  lines = send(name, "JOIN {name} {language}")
+  expect lines[0] == "OK"
+  copy lines[1..]
 }
 
 const kickoff = "ball=0,0 h1=0,-50 h2=24,-32 h3=-24,-32 h4=8,-36 h5=-8,-36 h6=-8,-20 h7=24,-16 "
@@ -28,7 +40,11 @@ test "whoever joins is sent the board" {
 
 test "a bad first line closes the connection, and the lines after it aren't run" {
   with_server(() => {
-    for (line, refusal) in [("HELLO", "unknown_command"), ("JOIN Ana", "bad_arguments")] {
+    for (line, refusal) in [
+      ("HELLO", "unknown_command"),
+      ("RESET", "join_first"),
+      ("JOIN Ana", "bad_arguments"),
+    ] {
       reply = write_bytes(line, "{line}\nJOIN Ana es\n", 1s)
       expect reply.bytes() == "ERR {refusal}\n"
       expect reply.is_closed()
@@ -39,5 +55,75 @@ test "a bad first line closes the connection, and the lines after it aren't run"
 test "a line that's too long closes the connection" {
   with_server(() => {
     expect send("ana", "x".repeat(2000)) == ["BYE line_too_long"]
+  })
+}
+
+test "a learner who only watches stays connected, and doesn't hold up a shutdown" {
+  with_server(() => {
+    _ = join("ana")
+    wait(2h, jumps: 10)
+    since = checkpoint()
+    send_sigterm()
+    expect receive("ana") == ["BYE shutting_down"]
+    expect since.exit_codes() == [0]
+    expect checkpoint().at - since.at < 1000
+  })
+}
+
+// ## Moving
+
+test "everyone sees a move, a mirroring and a reset" {
+  with_server(() => {
+    for name in ["ana", "bo"] { _ = join(name) }
+    moved = "BOARD 2 {kickoff.replace("ball=0,0 h1=0,-50", "ball=-0.5,10 h1=3,-40")}"
+    expect send("ana", "MOVE ball -0.5 10 h1 3 -40")[..2] == ["OK", moved]
+    expect receive("bo")[0] == moved
+
+    expect send("bo", "MIRROR")[1].starts_with("BOARD 3 ball=0.5,10 h1=-3,-40 h2=-24,-32 ")
+    expect send("bo", "RESET")[1] == "BOARD 4 {kickoff}"
+  })
+}
+
+test "a refused request changes nothing, and the connection goes on" {
+  with_server(() => {
+    _ = join("ana")
+    expect send("ana", "MOVE ball 1 1 h1 99 0") == ["ERR bad_arguments"]
+    expect send("ana", "\nJOIN Bo de") == ["ERR already_joined"]
+    expect send("ana", "HELLO") == ["ERR unknown_command"]
+    expect join("bo")[0] == "BOARD 1 {kickoff}"
+  })
+}
+
+test "when several people drag at once, no move is lost and all end on the same board" {
+  with_server(() => {
+    names: List<Text> = ["h1", "h2", "h3"]
+    for name in names { _ = join(name) }
+    heard = simulate(
+      only: [],
+      () => tasks.map(names, name => send(name, "MOVE {name} 1 1") + receive(name)),
+    )
+    for lines in heard {
+      board = lines.last_where(line => line.starts_with("BOARD")) else panic("no board was sent")
+      expect board.starts_with("BOARD 4 ball=0,0 h1=1,1 h2=1,1 h3=1,1 h4=8,-36 ")
+    }
+  })
+}
+
+test "the board and its number survive a power failure" {
+  with_server(() => {
+    _ = join("ana")
+    board = send("ana", "MOVE h7 30 30")[1]
+    power_loss()
+    start([])
+    expect join("bo")[0] == board
+  })
+}
+
+test "a move that can't be saved is shown to nobody" {
+  with_server(() => {
+    for name in ["ana", "bo"] { _ = join(name) }
+    set_disk_fault(:full)
+    expect send("ana", "MOVE h7 30 30") == ["ERR not_saved"]
+    expect receive("bo").is_empty()
   })
 }

@@ -2,6 +2,9 @@
 //
 // Lengths are whole tenths of a meter, so that no rounding can differ between a position and its
 // mirror image. The center spot is (0, 0). The home team attacks toward +y, with +x on its right.
+import arrays
+
+pub type Meters = Decimal(1)  // A length as clients write it. Its units are those tenths.
 
 pub const meter = 10
 const half_width = 340
@@ -50,4 +53,19 @@ pub fn kickoff() -> Position {
   }
 
   Position { ball: Point { x: 0, y: 0 }, players }
+}
+
+pub type Piece = ball | player(Player)
+
+pub fn Position.place(edit self, piece: Piece, to: Point) {
+  match piece {
+    :ball => @ball = to
+    :player(player) => @players[Int(player)] = to
+  }
+}
+
+pub fn Point.mirrored(self) -> Point { Point { x: -@x, y: @y } }
+
+pub fn Position.mirrored(self) -> Position {
+  Position { ball: @ball.mirrored(), players: arrays.map(@players, point => point.mirrored()) }
 }

@@ -1,14 +1,19 @@
 // Parses a line from a client.
+import ./pitch { Meters, Piece, Player, Point }
 import ./refusal { Refusal }
+import ./state { Rearrangement }
 import ./words { Language, Name }
 
-pub type Request = join(Name, Language)
+pub type Request = join(Name, Language) | rearrange(Rearrangement)
 
 pub fn parse(line: [u8]) -> Request {
   (verb, rest) = line.trim().cut(' ')
   arguments = (rest else []).utf8() else fail Refusal.bad_arguments
-  request = match verb.upper_ascii().utf8_lossy() {
+  request: Request? = match verb.upper_ascii().utf8_lossy() {
     "JOIN" => parse_join(arguments)
+    "MOVE" => parse_move(arguments)
+    "MIRROR" => if arguments.is_blank() { :rearrange(:mirror) } else { none }
+    "RESET" => if arguments.is_blank() { :rearrange(:reset) } else { none }
     else => fail Refusal.unknown_command
   }
 
@@ -21,3 +26,24 @@ fn parse_join(arguments: Str) -> Request? {
 }
 
 fn parse_language(word: Str) -> Language? { Language.of(word.lower_ascii()) }
+
+fn parse_move(arguments: Str) -> Request? {
+  var moves = List<(Piece, Point)>()
+  for move in arguments.words().list().chunks(3) {
+    [piece, x, y] = move else return none
+    moves.push((try parse_piece(piece), try parse_point(x, y)))
+  }
+
+  if moves.is_empty() { none } else { :rearrange(:move(moves)) }
+}
+
+fn parse_piece(word: Str) -> Piece? {
+  name = word.lower_ascii()
+  if name == "ball" { :ball } else { :player(try Player.from_name(name)) }
+}
+
+fn parse_point(x: Str, y: Str) -> Point? {
+  Point { x: try pitch.X.of(try parse_length(x)), y: try pitch.Y.of(try parse_length(y)) }
+}
+
+fn parse_length(meters: Str) -> Int? { Meters.read(meters)?.units }

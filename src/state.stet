@@ -1,7 +1,7 @@
 // The stored data, and the changes that can be made to it.
 import server/saved_state
 import server/store
-import ./pitch { Position }
+import ./pitch { Piece, Point, Position }
 
 // Each change makes a board with the next number. The number is saved, so it's never used twice.
 pub data Board { number: Int, position: Position }
@@ -15,5 +15,27 @@ pub State is store.Tables
 pub const database = saved_state.Database<State>.new()
 
 pub State is saved_state.Stored {
-  fn rules(_before: State, _after: State, edit _tx: saved_state.Tx) {}
+  fn rules(before: State, after: State, edit tx: saved_state.Tx) {
+    is_numbered = after.board.number > before.board.number or after.board == before.board
+    tx.guard_rule("a board's number is never used for another position", is_numbered)
+  }
+}
+
+// ## The board
+
+pub type Rearrangement = move(List<(Piece, Point)>) | mirror | reset
+
+pub fn State.rearrange(edit self, rearrangement: Rearrangement) {
+  var position = copy @board.position
+  match rearrangement {
+    :move(moves) => for (piece, to) in moves { position.place(piece, to) }
+    :mirror => position = position.mirrored()
+    :reset => position = pitch.kickoff()
+  }
+
+  @publish(position)
+}
+
+fn State.publish(edit self, position: Position) {
+  @board = Frozen.of(Board { number: @board.number + 1, position })
 }

@@ -1,11 +1,15 @@
-// Handles one connection: it answers each request, and sends the board.
+// Handles one connection: it answers each request, and sends what has changed on the board. Only
+// this task writes to its socket, so a slow client delays nobody else.
+import error
 import net
 import tasks
 import server/listener
+import server/rules
 import ./refusal { Refusal }
-import ./request
+import ./request { Request }
 import ./state { database }
 import ./view
+import ./words { Language, Name }
 
 const max_line_size = 1024
 
@@ -16,15 +20,69 @@ pub const options: listener.Options = listener.Options {
   limits: tasks.Limits { cpu: :per_slice(10s), memory: 16 << 20 },
 }
 
+type Session { name: Name, language: Language, board_sent: Int = 0 }
+
 pub fn handle_connection(edit connection: listener.Connection) {
   connection.mark_idle()
-  first = request.parse(connection.read_line(max_line_size)) catch Refusal(reason) {
+  var session = join(connection.read_line(max_line_size)) catch Refusal(reason) {
     return connection.send("ERR {reason.name}\n")
   }
 
-  :join(_, _) = first
   connection.send("OK\n")
-  send_lines(edit connection, view.board_lines(database.state().board))
+  connection.idle_timeout = forever  // A learner may only watch. TCP keepalive drops a dead one.
+  loop {
+    line = session.next_line(edit connection)
+    if line.trim().is_empty() { continue }
+
+    session.run(request.parse(line)) catch e {
+      match e {
+        Refusal(reason) => connection.send("ERR {reason.name}\n")
+        error.Error(failure) => {
+          Log.line("can't save a change: {failure}")
+          connection.send(
+            if failure.had_no_effect() { "ERR not_saved\n" } else { "ERR maybe_saved\n" }
+          )
+        }
+      }
+
+      continue
+    }
+
+    connection.send("OK\n")
+  }
+}
+
+fn join(line: [u8]) -> Session {
+  :join(name, language) = request.parse(line) else fail Refusal.join_first
+  Session { name, language }
+}
+
+// Keeps the client up to date until it sends a line. One that's slow skips to the latest board.
+fn Session.next_line(edit self, edit connection: listener.Connection) -> List<u8> {
+  loop {
+    board = database.state().board
+    if board.number != @board_sent {
+      @board_sent = board.number
+      send_lines(edit connection, view.board_lines(board))
+    }
+
+    connection.flush()
+    news = database.watch(state => state.board.number != @board_sent) catch failure {
+      Log.line("can't watch the board: {failure}")
+      fail listener.EndReason.aborted
+    }
+
+    connection.mark_idle()
+    return connection.read_line_or(max_line_size, news.key, () => news.is_due()) else continue
+  }
+}
+
+// Returns once the request's change is on disk.
+fn Session.run(edit self, command: Request) {
+  match command {
+    :join(_, _) => fail Refusal.already_joined
+    :rearrange(how) => database.change(rules.no_caller(), (state, _) => state.rearrange(how))
+  }
 }
 
 fn send_lines(edit connection: listener.Connection, lines: [Text]) {

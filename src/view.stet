@@ -1,8 +1,6 @@
 // The lines that show the board to a client.
-import ./pitch { Player, Point, Position }
+import ./pitch { Meters, Player, Point, Position }
 import ./state { Board }
-
-type Meters = Decimal(1)
 
 pub fn board_lines(board: Board) -> List<Text> {
   ["BOARD {board.number} {position_text(board.position)}"]

@@ -1,0 +1,25 @@
+expect parse(" join Ana ES ") == :join("Ana", "es")
+
+expect parse("MOVE ball -34 52.5 H8 0.1 -0")
+  == :rearrange(:move([(:ball, Point { x: -340, y: 525 }), (:player(:h8), Point { x: 1, y: 0 })]))
+
+test "a move has to name a piece and a point on the pitch" {
+  arguments = each(
+    "",
+    "ball",
+    "ball 1",
+    "h12 0 0",
+    "ball 34.1 0",
+    "ball 0 -52.6",
+    "ball 0.05 0",
+    "ball nan 0",
+    "ball 99999999999999999999 0",
+    "ball 0 0 h1",
+  )
+  expect parse("MOVE {arguments}") fails Refusal.bad_arguments
+}
+
+test "no line causes a panic" (arguments: List<u8>) {
+  verb = each("", "JOIN ", "MOVE ", "MOVE ball 0 ")
+  _ = parse(concat([verb, arguments])) catch _ { return }
+}
