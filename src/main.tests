@@ -34,7 +34,9 @@ const kickoff = "ball=0,0 h1=0,-50 h2=24,-32 h3=-24,-32 h4=8,-36 h5=-8,-36 h6=-8
 
 test "whoever joins is sent the board" {
   with_server(() => {
-    expect send("ana", "JOIN Ana es") == ["OK", "BOARD 1 {kickoff}"]
+    marks = "MARKS h1=open h2=open h3=open h4=open h5=open h6=open h7=open h8=open h9=carrier "
+      + "h10=open h11=open"
+    expect send("ana", "JOIN Ana es") == ["OK", "BOARD 1 {kickoff}", marks]
   })
 }
 

@@ -14,6 +14,9 @@ pub type X = Int where -half_width <= it <= half_width
 pub type Y = Int where -half_length <= it <= half_length
 pub data Point { x: X, y: Y }
 
+// The longest is a little more than the pitch's diagonal.
+pub type Length = Int where 0 <= it <= 126 * meter
+
 pub type Team = home | away
 
 // Both teams start in a 4-4-2, given here in meters, with h9 about to kick off.

@@ -1,0 +1,104 @@
+// Measures a position: who has the ball, who's pressing, which lanes are open and who's offside.
+import ./pitch { meter, Player, Point, Position, Team }
+
+const control_range = 2 * meter
+pub const pressure_range = 5 * meter
+const reach = 15  // An opponent can cut out a pass from 1.5 m away.
+
+pub fn distance_squared(a: Point, b: Point) -> Int {
+  (a.x - b.x) * (a.x - b.x) + (a.y - b.y) * (a.y - b.y)
+}
+
+pub fn is_within(a: Point, b: Point, range: pitch.Length) -> Bool {
+  distance_squared(a, b) <= range * range
+}
+
+// How far a point is past the halfway line, in the direction that a team attacks.
+pub fn depth(team: Team, point: Point) -> Int {
+  if team is :home { point.y } else { -point.y }
+}
+
+// ## The ball
+
+// Returns none if the ball is loose, as it is when two players are equally near it.
+pub fn carrier(position: Position) -> Player? {
+  Player.all.filter(player => has_ball(position, player)).first()
+}
+
+fn has_ball(position: Position, player: Player) -> Bool {
+  gap = distance_squared(position.at(player), position.ball)
+  is_within(position.at(player), position.ball, control_range)
+    and Player.all.all(
+      other => other == player or distance_squared(position.at(other), position.ball) > gap
+    )
+}
+
+// ## Offside
+
+pub fn is_offside(position: Position, player: Player) -> Bool {
+  line = depth(player.team, position.at(player))
+  line > 0
+    and line > depth(player.team, position.ball)
+    and defenders_from(position, player.team, line) < 2
+}
+
+// Counts a team's opponents who are at this depth or nearer to their own goal line.
+fn defenders_from(position: Position, attackers: Team, line: Int) -> Int {
+  Player.all.count(
+    other => other.team != attackers and depth(attackers, position.at(other)) >= line
+  )
+}
+
+// ## Passing lanes
+
+// Whether someone standing at `spot` can cut out a pass. He can't from behind the ball.
+fn can_intercept(from: Point, to: Point, spot: Point) -> Bool {
+  length_squared = distance_squared(from, to)
+
+  // These are how far he is along the lane and to its side, each multiplied by its length.
+  along = (to.x - from.x) * (spot.x - from.x) + (to.y - from.y) * (spot.y - from.y)
+  aside = (to.x - from.x) * (spot.y - from.y) - (to.y - from.y) * (spot.x - from.x)
+
+  if along <= 0 { return false }
+  if along >= length_squared { return is_within(spot, to, reach) }
+  aside * aside <= reach * reach * length_squared
+}
+
+pub fn blocks(position: Position, blocker: Player, receiver: Player) -> Bool {
+  blocker.team != receiver.team
+    and can_intercept(position.ball, position.at(receiver), position.at(blocker))
+}
+
+pub fn is_open(position: Position, receiver: Player) -> Bool {
+  not is_offside(position, receiver)
+    and not Player.all.any(other => blocks(position, other, receiver))
+}
+
+// ## Marks
+
+pub type Role = carrier | pressing | open | offside
+
+// A player that the board points out, and why.
+pub data Mark { player: Player, role: Role }
+
+// Returns what every board shows. It's empty if the ball is loose.
+pub fn survey(position: Position) -> List<Mark> {
+  holder = carrier(position) else return []
+  Player.all.filter_map(player => Mark { player, role: try role_of(position, holder, player) })
+}
+
+fn role_of(position: Position, holder: Player, player: Player) -> Role? {
+  if player == holder { return :carrier }
+  if player.team != holder.team {
+    is_near = is_within(position.at(holder), position.at(player), pressure_range)
+    return if is_near { :pressing } else { none }
+  }
+
+  if is_offside(position, player) {
+    :offside
+  } else if is_open(position, player) {
+    :open
+  } else {
+    none
+  }
+}
