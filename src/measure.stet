@@ -42,6 +42,14 @@ pub fn is_offside(position: Position, player: Player) -> Bool {
     and defenders_from(position, player.team, line) < 2
 }
 
+// Whether a player is the attackers' second-last opponent, or level with him.
+pub fn holds_offside_line(position: Position, attackers: Team, player: Player) -> Bool {
+  line = depth(attackers, position.at(player))
+  player.team != attackers
+    and defenders_from(position, attackers, line) >= 2
+    and defenders_from(position, attackers, line + 1) < 2
+}
+
 // Counts a team's opponents who are at this depth or nearer to their own goal line.
 fn defenders_from(position: Position, attackers: Team, line: Int) -> Int {
   Player.all.count(
@@ -76,7 +84,16 @@ pub fn is_open(position: Position, receiver: Player) -> Bool {
 
 // ## Marks
 
-pub type Role = carrier | pressing | open | offside
+pub type Role =
+  | carrier       // He has the ball.
+  | pressing      // He's an opponent, near the carrier.
+  | open          // He's an onside teammate, and no opponent can cut out a pass to him.
+  | offside       // He's a teammate in an offside position.
+  | onside        // He's a teammate who isn't.
+  | covered       // He's an onside teammate, but a pass to him can be cut out.
+  | blocking      // He's an opponent who can cut out such a pass.
+  | offside_line  // He's the second-last opponent, or level with him.
+  | distant       // He's the nearest player who could have counted, but he's too far away.
 
 // A player that the board points out, and why.
 pub data Mark { player: Player, role: Role }

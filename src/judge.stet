@@ -1,0 +1,147 @@
+// Decides whether a call's conditions hold in a position, and which players decided it.
+import ./measure { Mark, Role }
+import ./pitch { meter, Length, Player, Point, Position, Team }
+
+const switch_width = 20 * meter  // How far sideways a player has to be to count as across.
+
+// Pressure looks for an opponent of the carrier, and the others look for a teammate.
+pub type Measure = pressure | open | offside
+
+// Directions are from the carrier, as he faces the goal that he's attacking.
+pub type Direction = anywhere | left | right | ahead | behind | across
+
+// Asks for a player who fits, or if `is_wanted` is false, for there to be none.
+pub data Condition { is_wanted: Bool, measure: Measure, direction: Direction, range: Length }
+
+pub data Verdict { is_right: Bool, marks: List<Mark> }
+
+// A call fits if someone has the ball and all of its conditions hold.
+pub fn fits(position: Position, conditions: [Condition]) -> Bool {
+  carrier = measure.carrier(position) else return false
+  conditions.all(condition => holds(position, carrier, condition))
+}
+
+// A right call is explained by all of its conditions, and a wrong one by those that failed.
+pub fn verdict(position: Position, conditions: [Condition]) -> Verdict {
+  carrier = measure.carrier(position) else return Verdict { is_right: false, marks: [] }
+  is_right = fits(position, conditions)
+  reasons = conditions.flat_map(condition => {
+    if holds(position, carrier, condition) == is_right {
+      evidence(position, carrier, condition)
+    } else {
+      []
+    }
+  })
+
+  Verdict { is_right, marks: [Mark { player: carrier, role: :carrier }] + without_repeats(reasons) }
+}
+
+fn without_repeats(marks: [Mark]) -> List<Mark> {
+  var unique = List<Mark>()
+  for mark in marks { unique.push_unique(mark) }
+
+  unique
+}
+
+// ## One condition
+
+fn holds(position: Position, carrier: Player, condition: Condition) -> Bool {
+  is_met(position, carrier, condition) == condition.is_wanted
+}
+
+fn is_met(position: Position, carrier: Player, condition: Condition) -> Bool {
+  Player.all.any(player => meets(position, carrier, condition, player))
+}
+
+fn meets(position: Position, carrier: Player, condition: Condition, player: Player) -> Bool {
+  if not is_in_zone(position, carrier, condition, player) { return false }
+  match condition.measure {
+    :pressure => true
+    :open => measure.is_open(position, player)
+    :offside => measure.is_offside(position, player)
+  }
+}
+
+fn is_in_zone(position: Position, carrier: Player, condition: Condition, player: Player) -> Bool {
+  is_candidate(position, carrier, condition, player)
+    and measure.is_within(position.at(carrier), position.at(player), condition.range)
+}
+
+// Whether a player is on the right team and in the right direction, however far away.
+fn is_candidate(position: Position, carrier: Player, condition: Condition, player: Player) -> Bool {
+  player != carrier
+    and (player.team != carrier.team) == (condition.measure is :pressure)
+    and lies(condition.direction, carrier.team, position.at(carrier), position.at(player))
+}
+
+// The four main directions are quarters of a circle, and a diagonal belongs to both of its own.
+fn lies(direction: Direction, team: Team, from: Point, to: Point) -> Bool {
+  forward = measure.depth(team, to) - measure.depth(team, from)
+  rightward = if team is :home { to.x - from.x } else { from.x - to.x }
+  match direction {
+    :anywhere => true
+    :left => rightward < 0 and -rightward >= forward.abs()
+    :right => rightward > 0 and rightward >= forward.abs()
+    :ahead => forward > 0 and forward >= rightward.abs()
+    :behind => forward < 0 and -forward >= rightward.abs()
+    :across => from.x.sign() == -to.x.sign() and rightward.abs() >= switch_width
+  }
+}
+
+// ## The players who decided a condition
+
+fn evidence(position: Position, carrier: Player, condition: Condition) -> List<Mark> {
+  Player.all.filter_map(player => Mark {
+    player,
+    role: try part_played(position, carrier, condition, player),
+  })
+}
+
+// Points out the players who meet the condition. If none does, it shows why not.
+fn part_played(position: Position, carrier: Player, condition: Condition, player: Player) -> Role? {
+  if not Player.all.any(other => is_in_zone(position, carrier, condition, other)) {
+    return if is_nearest(position, carrier, condition, player) { :distant } else { none }
+  }
+
+  if condition.measure is :offside and measure.holds_offside_line(position, carrier.team, player) {
+    return :offside_line
+  }
+
+  if meets(position, carrier, condition, player) {
+    return match condition.measure {
+      :pressure => :pressing
+      :open => :open
+      :offside => :offside
+    }
+  }
+
+  if is_met(position, carrier, condition) {
+    none
+  } else {
+    shortfall(position, carrier, condition, player)
+  }
+}
+
+fn is_nearest(position: Position, carrier: Player, condition: Condition, player: Player) -> Bool {
+  gap = measure.distance_squared(position.at(carrier), position.at(player))
+  is_candidate(position, carrier, condition, player) and not Player.all.any(other => {
+    is_candidate(position, carrier, condition, other)
+      and measure.distance_squared(position.at(carrier), position.at(other)) < gap
+  })
+}
+
+// A player's part in there being nobody open, or nobody offside, among those in the zone.
+fn shortfall(position: Position, carrier: Player, condition: Condition, player: Player) -> Role? {
+  if is_in_zone(position, carrier, condition, player) {
+    if measure.is_offside(position, player) { return :offside }
+    return if condition.measure is :open { :covered } else { :onside }
+  }
+
+  is_blocking = condition.measure is :open and Player.all.any(receiver => {
+    is_in_zone(position, carrier, condition, receiver)
+      and not measure.is_offside(position, receiver)
+      and measure.blocks(position, player, receiver)
+  })
+
+  if is_blocking { :blocking } else { none }
+}
