@@ -4,7 +4,7 @@
 // mirror image. The center spot is (0, 0). The home team attacks toward +y, with +x on its right.
 import arrays
 
-pub type Meters = Decimal(1)  // A length as clients write it. Its units are those tenths.
+type Meters = Decimal(1)  // A length as clients write it. Its units are those tenths.
 
 pub const meter = 10
 const half_width = 340
@@ -14,8 +14,12 @@ pub type X = Int where -half_width <= it <= half_width
 pub type Y = Int where -half_length <= it <= half_length
 pub data Point { x: X, y: Y }
 
-// The longest is a little more than the pitch's diagonal.
-pub type Length = Int where 0 <= it <= 126 * meter
+pub const max_length = 126 * meter  // No two points on the pitch are this far apart.
+pub type Length = Int where 0 <= it <= max_length
+
+pub fn parse_meters(text: Str) -> Int? { Meters.read(text)?.units }
+
+pub fn meters_text(tenths: Int) -> Text { Meters.units(tenths).text().without_trailing_zeros() }
 
 pub type Team = home | away
 

@@ -1,5 +1,5 @@
 // Parses a line from a client.
-import ./pitch { Meters, Piece, Player, Point }
+import ./pitch { parse_meters, Piece, Player, Point }
 import ./refusal { Refusal }
 import ./state { Rearrangement }
 import ./words { Language, Name }
@@ -43,7 +43,5 @@ fn parse_piece(word: Str) -> Piece? {
 }
 
 fn parse_point(x: Str, y: Str) -> Point? {
-  Point { x: try pitch.X.of(try parse_length(x)), y: try pitch.Y.of(try parse_length(y)) }
+  Point { x: try pitch.X.of(try parse_meters(x)), y: try pitch.Y.of(try parse_meters(y)) }
 }
-
-fn parse_length(meters: Str) -> Int? { Meters.read(meters)?.units }

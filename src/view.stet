@@ -1,6 +1,6 @@
 // The lines that show the board to a client.
 import ./measure { Mark }
-import ./pitch { Meters, Player, Point, Position }
+import ./pitch { meters_text, Player, Point, Position }
 import ./state { Board }
 
 pub fn board_lines(board: Board) -> List<Text> {
@@ -23,5 +23,3 @@ fn position_text(position: Position) -> Text {
 }
 
 fn point_text(point: Point) -> Text { "{meters_text(point.x)},{meters_text(point.y)}" }
-
-fn meters_text(tenths: Int) -> Text { Meters.units(tenths).text().without_trailing_zeros() }
