@@ -1,10 +1,11 @@
-// pitch-calls --listen HOST:PORT
+// TUTORS=NAME:TOKEN pitch-calls --listen HOST:PORT
 //
 // A shared tactics board for practicing the calls that teammates shout. README.md has the protocol.
 import cli
 import net
 import system
 import tasks
+import server/config
 import server/listener
 import server/saved_state
 import ./state { database }
@@ -14,13 +15,13 @@ data Options is cli.Cli {
   listen: net.Address,  // where clients connect
 }
 
-fn serve(address: net.Address) {
+fn serve(address: net.Address, tutors: config.Tokens) {
   has_listened = listener.serve(
     address.host,
     address.port,
     talk.options,
     port => Console.line("listening on {address.line_with_port(port)}"),
-    connection => talk.handle_connection(edit connection),
+    connection => talk.handle_connection(edit connection, tutors),
     talk.send_goodbye,
   )
   if not has_listened { tasks.quit(1) }
@@ -29,5 +30,8 @@ fn serve(address: net.Address) {
 fn main() {
   system.private_file_modes()  // so that this machine's other users can't read what it saves
   options = cli.read<Options>("pitch-calls")
-  with saved_state.Store = database.open() { database.upkeep().run(() => serve(options.listen)) }
+  tutors = config.tokens_from_env("TUTORS")
+  with saved_state.Store = database.open() {
+    database.upkeep().run(() => serve(options.listen, tutors))
+  }
 }

@@ -6,8 +6,10 @@ import server/scenarios {
 
 with scenarios
 
+const token = "0123456789abcdef0123"
+
 fn with_server(scenario: fn()) {
-  scenarios.run(main, settings: ["--listen", "127.0.0.1:8090"], scenario)
+  scenarios.run(main, settings: ["--listen", "127.0.0.1:8090", "TUTORS=tess:{token}"], scenario)
 }
 
 // Sends a line on the named connection, which stays open, and returns the lines that arrive.
@@ -36,7 +38,7 @@ test "whoever joins is sent the board" {
   with_server(() => {
     marks = "MARKS h1=open h2=open h3=open h4=open h5=open h6=open h7=open h8=open h9=carrier "
       + "h10=open h11=open"
-    expect send("ana", "JOIN Ana es") == ["OK", "BOARD 1 {kickoff}", marks]
+    expect send("ana", "JOIN Ana es") == ["OK", "BOARD 1 {kickoff}", marks, "FITS"]
   })
 }
 
@@ -127,5 +129,64 @@ test "a move that can't be saved is shown to nobody" {
     set_disk_fault(:full)
     expect send("ana", "MOVE h7 30 30") == ["ERR not_saved"]
     expect receive("bo").is_empty()
+  })
+}
+
+// ## Teaching
+
+// Signs the tutor in, and defines two calls. The board is then number 3.
+fn start_lesson() {
+  _ = join("tess")
+  for line in ["TUTOR {token}", "DEFINE man on = pressure", "DEFINE time = no pressure within 8"] {
+    expect send("tess", line)[0] == "OK"
+  }
+}
+
+test "the board lists the calls that fit" {
+  with_server(() => {
+    start_lesson()
+    expect join("ana")[2] == "FITS time"
+    expect send("ana", "MOVE a9 0 5")[3] == "FITS"
+    expect send("ana", "MOVE a9 0 4")[3] == "FITS man on"
+
+    _ = send("tess", "DEFINE Back! = open behind")
+    expect receive("ana")[2] == "FITS Back! | man on"
+    _ = send("tess", "DROP back")
+    expect receive("ana")[2] == "FITS man on"
+    expect send("tess", "DROP back").last() == "ERR unknown_call"
+  })
+}
+
+test "defining a call again replaces it" {
+  with_server(() => {
+    start_lesson()
+    _ = send("tess", "DEFINE Man on! = pressure behind")
+    expect send("tess", "CALLS")
+      == ["CALL Man on! = pressure behind", "CALL time = no pressure within 8", "OK"]
+  })
+}
+
+test "only a tutor can change the calls" {
+  with_server(() => {
+    start_lesson()
+    _ = join("ana")
+    for line in ["DEFINE time = open", "DROP time"] {
+      expect send("ana", line) == ["ERR tutor_only"]
+    }
+
+    reply = write_bytes("ana", "TUTOR {each("", "guess", "tess")}\nDROP time\n", 1s)
+    expect reply.bytes() == "ERR bad_token\n"
+    expect reply.is_closed()
+    expect send("tess", "CALLS").size == 3
+  })
+}
+
+test "whatever fails, a call that was confirmed is kept" {
+  with_server(() => {
+    start_lesson()
+    reply = simulate(() => send("tess", "DEFINE back = open behind"))
+
+    fits = join("ana")[2]
+    expect fits == "FITS back | time" or (fits == "FITS time" and not reply.has("OK"))
   })
 }

@@ -4,3 +4,7 @@ pub type Refusal =
   | bad_arguments    // An argument is missing, malformed or out of range.
   | join_first       // The first line has to be JOIN.
   | already_joined   // Only the first line can be JOIN.
+  | bad_token        // That isn't a tutor's token.
+  | tutor_only       // Only a tutor can change the calls.
+  | unknown_call     // No call has those words in the club's language.
+  | too_many         // There's no room for another call.

@@ -1,10 +1,17 @@
 // Parses a line from a client.
+import unicode
+import ./conditions
 import ./pitch { parse_meters, Piece, Player, Point }
 import ./refusal { Refusal }
-import ./state { Rearrangement }
-import ./words { Language, Name }
+import ./state { Rearrangement, Teaching }
+import ./words { Language, Name, Phrase }
 
-pub type Request = join(Name, Language) | rearrange(Rearrangement)
+pub type Request =
+  | join(Name, Language)
+  | rearrange(Rearrangement)
+  | list_calls
+  | tutor(token: Text)
+  | teach(Teaching)
 
 pub fn parse(line: [u8]) -> Request {
   (verb, rest) = line.trim().cut(' ')
@@ -14,6 +21,10 @@ pub fn parse(line: [u8]) -> Request {
     "MOVE" => parse_move(arguments)
     "MIRROR" => if arguments.is_blank() { :rearrange(:mirror) } else { none }
     "RESET" => if arguments.is_blank() { :rearrange(:reset) } else { none }
+    "CALLS" => if arguments.is_blank() { :list_calls } else { none }
+    "TUTOR" => :tutor(arguments.trim())
+    "DEFINE" => parse_define(arguments)
+    "DROP" => parse_phrase(arguments).map(phrase => :teach(:drop(phrase)))
     else => fail Refusal.unknown_command
   }
 
@@ -45,3 +56,10 @@ fn parse_piece(word: Str) -> Piece? {
 fn parse_point(x: Str, y: Str) -> Point? {
   Point { x: try pitch.X.of(try parse_meters(x)), y: try pitch.Y.of(try parse_meters(y)) }
 }
+
+fn parse_define(arguments: Str) -> Request? {
+  (phrase, definition) = arguments.cut('=')
+  :teach(:define(try parse_phrase(phrase), try conditions.parse(try definition)))
+}
+
+fn parse_phrase(text: Str) -> Phrase? { Phrase.of(unicode.trim(text)) }

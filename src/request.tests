@@ -20,6 +20,6 @@ test "a move has to name a piece and a point on the pitch" {
 }
 
 test "no line causes a panic" (arguments: List<u8>) {
-  verb = each("", "JOIN ", "MOVE ", "MOVE ball 0 ")
+  verb = each("", "JOIN ", "MOVE ", "MOVE ball 0 ", "DEFINE ", "DEFINE a = open within ", "DROP ")
   _ = parse(concat([verb, arguments])) catch _ { return }
 }

@@ -1,13 +1,22 @@
 // The stored data, and the changes that can be made to it.
 import server/saved_state
 import server/store
+import ./conditions { Conditions }
 import ./pitch { Piece, Point, Position }
+import ./refusal { Refusal }
+import ./words { key_of, Phrase }
+
+const max_calls = 200
 
 // Each change makes a board with the next number. The number is saved, so it's never used twice.
 pub data Board { number: Int, position: Position }
 
+// The phrase is in the club's language.
+pub data Call { phrase: Phrase, conditions: Conditions }
+
 pub type State {
   pub readonly board: Frozen<Board> = Frozen.of(Board { number: 1, position: pitch.kickoff() }),
+  pub readonly calls: store.Table<Text, Call> = store.Table(),  // by the phrase's key
 }
 
 pub State is store.Tables
@@ -38,4 +47,29 @@ pub fn State.rearrange(edit self, rearrangement: Rearrangement) {
 
 fn State.publish(edit self, position: Position) {
   @board = Frozen.of(Board { number: @board.number + 1, position })
+}
+
+// ## The calls
+
+pub type Teaching = define(Phrase, Conditions) | drop(Phrase)
+
+// This makes a new board too, since each board lists the calls that fit.
+pub fn State.teach(edit self, teaching: Teaching) {
+  @publish(@board.position)
+  match teaching {
+    :define(phrase, conditions) => @define(phrase, conditions)
+    :drop(phrase) => @drop(phrase)
+  }
+}
+
+fn State.define(edit self, phrase: Phrase, conditions: Conditions) {
+  key = key_of(phrase)
+  if not @calls.has(key) and @calls.size() >= max_calls { fail Refusal.too_many }
+  @calls.put(key, Call { phrase, conditions })
+}
+
+fn State.drop(edit self, phrase: Phrase) {
+  key = key_of(phrase)
+  if not @calls.has(key) { fail Refusal.unknown_call }
+  @calls.remove(key)
 }

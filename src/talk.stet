@@ -3,6 +3,8 @@
 import error
 import net
 import tasks
+import server/auth_throttle
+import server/config
 import server/listener
 import server/rules
 import ./refusal { Refusal }
@@ -20,9 +22,9 @@ pub const options: listener.Options = listener.Options {
   limits: tasks.Limits { cpu: :per_slice(10s), memory: 16 << 20 },
 }
 
-type Session { name: Name, language: Language, board_sent: Int = 0 }
+type Session { name: Name, language: Language, is_tutor: Bool = false, board_sent: Int = 0 }
 
-pub fn handle_connection(edit connection: listener.Connection) {
+pub fn handle_connection(edit connection: listener.Connection, tutors: config.Tokens) {
   connection.mark_idle()
   var session = join(connection.read_line(max_line_size)) catch Refusal(reason) {
     return connection.send("ERR {reason.name}\n")
@@ -34,21 +36,19 @@ pub fn handle_connection(edit connection: listener.Connection) {
     line = session.next_line(edit connection)
     if line.trim().is_empty() { continue }
 
-    session.run(request.parse(line)) catch e {
+    reply = session.run(request.parse(line), connection.socket, tutors) catch e {
       match e {
-        Refusal(reason) => connection.send("ERR {reason.name}\n")
+        // Each guess at a token costs a new connection.
+        Refusal(:bad_token) => return connection.send("ERR bad_token\n")
+        Refusal(reason) => ["ERR {reason.name}"]
         error.Error(failure) => {
           Log.line("can't save a change: {failure}")
-          connection.send(
-            if failure.had_no_effect() { "ERR not_saved\n" } else { "ERR maybe_saved\n" }
-          )
+          [if failure.had_no_effect() { "ERR not_saved" } else { "ERR maybe_saved" }]
         }
       }
-
-      continue
     }
 
-    connection.send("OK\n")
+    send_lines(edit connection, reply)
   }
 }
 
@@ -60,12 +60,7 @@ fn join(line: [u8]) -> Session {
 // Keeps the client up to date until it sends a line. One that's slow skips to the latest board.
 fn Session.next_line(edit self, edit connection: listener.Connection) -> List<u8> {
   loop {
-    board = database.state().board
-    if board.number != @board_sent {
-      @board_sent = board.number
-      send_lines(edit connection, view.board_lines(board))
-    }
-
+    @send_news(edit connection)
     connection.flush()
     news = database.watch(state => state.board.number != @board_sent) catch failure {
       Log.line("can't watch the board: {failure}")
@@ -77,12 +72,34 @@ fn Session.next_line(edit self, edit connection: listener.Connection) -> List<u8
   }
 }
 
-// Returns once the request's change is on disk.
-fn Session.run(edit self, command: Request) {
+fn Session.send_news(edit self, edit connection: listener.Connection) {
+  state = database.state()
+  if state.board.number != @board_sent {
+    @board_sent = state.board.number
+    send_lines(edit connection, view.board_lines(state))
+  }
+}
+
+// Returns the reply's lines, once any change is on disk.
+fn Session.run(edit self, command: Request, socket: net.Conn, tutors: config.Tokens) -> List<Text> {
   match command {
     :join(_, _) => fail Refusal.already_joined
     :rearrange(how) => database.change(rules.no_caller(), (state, _) => state.rearrange(how))
+    :list_calls => return view.call_lines(database.state()) + ["OK"]
+    :tutor(token) => {
+      if auth_throttle.verify_token_text(socket, token, tutors) is not :valid(_) {
+        fail Refusal.bad_token
+      }
+
+      @is_tutor = true
+    }
+    :teach(teaching) => {
+      if not @is_tutor { fail Refusal.tutor_only }
+      database.change(rules.no_caller(), (state, _) => state.teach(teaching))
+    }
   }
+
+  ["OK"]
 }
 
 fn send_lines(edit connection: listener.Connection, lines: [Text]) {

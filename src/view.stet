@@ -1,13 +1,31 @@
 // The lines that show the board to a client.
+import ./conditions
+import ./judge
 import ./measure { Mark }
 import ./pitch { meters_text, Player, Point, Position }
-import ./state { Board }
+import ./state { State }
 
-pub fn board_lines(board: Board) -> List<Text> {
+pub fn board_lines(state: State) -> List<Text> {
+  board = state.board
   [
     "BOARD {board.number} {position_text(board.position)}",
     marks_line(measure.survey(board.position)),
+    fits_line(state),
   ]
+}
+
+pub fn call_lines(state: State) -> List<Text> {
+  state.calls.all().values().map(call => "CALL {call.phrase} = {conditions.text(call.conditions)}")
+}
+
+fn fits_line(state: State) -> Text {
+  fitting =
+    state.calls.all().values().filter(call => judge.fits(state.board.position, call.conditions))
+  if fitting.is_empty() {
+    "FITS"
+  } else {
+    "FITS {fitting.map(call => "{call.phrase}").join(" | ")}"
+  }
 }
 
 fn marks_line(marks: [Mark]) -> Text {

@@ -4,11 +4,29 @@ import unicode
 
 const max_name_size = 64
 const max_language_size = 35
+const max_phrase_size = 120
 
 pub type Name = Text where is_name(it)
 
 // A tag such as `es` or `pt-br`.
 pub type Language = Text where is_language(it)
+
+// The words of a call, in any language.
+pub type Phrase = Text where is_phrase(it)
+
+// Two phrases are the same call if they differ only in case, spacing and punctuation.
+pub fn key_of(phrase: Str) -> Text {
+  var letters = ""
+  for c in phrase.chars {
+    if not is_blank(c) and not unicode.is_punctuation_or_symbol(c) { letters.push_char(c) }
+  }
+
+  unicode.name_key(letters)
+}
+
+fn is_phrase(text: Str) -> Bool {
+  text.size <= max_phrase_size and text.char_list().all(is_safe_to_show) and key_of(text) != ""
+}
 
 fn is_name(text: Str) -> Bool {
   1 <= text.size <= max_name_size
@@ -26,3 +44,7 @@ fn is_blank(c: Char) -> Bool { unicode.trim("{c}").is_empty() }
 expect Name.of("Müller") is not none
 expect Name.of(each("", "a b", "a\u{a0}b", "a|b", "a\rb", "a\u{202e}b", "a".repeat(65))) is none
 expect Language.of(each("", "ES", "e s")) is none
+expect Phrase.of(each("", "?!", "a | b", "a = b", "a\nb", "a".repeat(121))) is none
+expect key_of(each("man on", "MAN ON!", "man-on", "Man\u{3000}on")) == "manon"
+expect key_of("¡Giraté!") == key_of("girate\u{301}")
+expect key_of("giraté") != key_of("girate")
