@@ -161,8 +161,11 @@ test "defining a call again replaces it" {
   with_server(() => {
     start_lesson()
     _ = send("tess", "DEFINE Man on! = pressure behind")
-    expect send("tess", "CALLS")
-      == ["CALL Man on! = pressure behind", "CALL time = no pressure within 8", "OK"]
+    expect send("tess", "CALLS") == [
+      "CALL Man on! = pressure behind | Man on!",
+      "CALL time = no pressure within 8 | time",
+      "OK",
+    ]
   })
 }
 
@@ -170,7 +173,7 @@ test "only a tutor can change the calls" {
   with_server(() => {
     start_lesson()
     _ = join("ana")
-    for line in ["DEFINE time = open", "DROP time"] {
+    for line in ["DEFINE time = open", "LABEL es time = solo", "DROP time"] {
       expect send("ana", line) == ["ERR tutor_only"]
     }
 
@@ -188,5 +191,34 @@ test "whatever fails, a call that was confirmed is kept" {
 
     fits = join("ana")[2]
     expect fits == "FITS back | time" or (fits == "FITS time" and not reply.has("OK"))
+  })
+}
+
+// ## Languages
+
+test "each language gets its own labels, and the same positions" {
+  with_server(() => {
+    start_lesson()
+    for line in ["LABEL es time = ¡solo!", "LABEL JA Time! = フリー"] { _ = send("tess", line) }
+    views = [join("ana", "es"), join("ken", "ja"), join("bo", "sv")]
+    expect views.map(lines => lines[2]) == ["FITS ¡solo!", "FITS フリー", "FITS time"]
+    expect views.all(lines => lines[..2] == views[0][..2])
+
+    _ = send("tess", "LABEL sv time = tid")
+    expect receive("bo")[2] == "FITS tid"
+    expect send("bo", "CALLS")[1] == "CALL time = no pressure within 8 | tid"
+  })
+}
+
+test "labels outlast a new definition, but not a drop" {
+  with_server(() => {
+    start_lesson()
+    for line in ["LABEL es time = solo", "DEFINE time = no pressure"] { _ = send("tess", line) }
+    expect join("ana", "es")[2] == "FITS solo"
+
+    _ = send("tess", "DROP time")
+    expect send("tess", "LABEL es time = solo") == ["ERR unknown_call"]
+    _ = send("tess", "DEFINE time = no pressure")
+    expect receive("ana").last() == "FITS time"
   })
 }

@@ -7,4 +7,4 @@ pub type Refusal =
   | bad_token        // That isn't a tutor's token.
   | tutor_only       // Only a tutor can change the calls.
   | unknown_call     // No call has those words in the club's language.
-  | too_many         // There's no room for another call.
+  | too_many         // There's no room for another call, or for another label of this one.

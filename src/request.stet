@@ -24,6 +24,7 @@ pub fn parse(line: [u8]) -> Request {
     "CALLS" => if arguments.is_blank() { :list_calls } else { none }
     "TUTOR" => :tutor(arguments.trim())
     "DEFINE" => parse_define(arguments)
+    "LABEL" => parse_label(arguments)
     "DROP" => parse_phrase(arguments).map(phrase => :teach(:drop(phrase)))
     else => fail Refusal.unknown_command
   }
@@ -60,6 +61,14 @@ fn parse_point(x: Str, y: Str) -> Point? {
 fn parse_define(arguments: Str) -> Request? {
   (phrase, definition) = arguments.cut('=')
   :teach(:define(try parse_phrase(phrase), try conditions.parse(try definition)))
+}
+
+fn parse_label(arguments: Str) -> Request? {
+  (language, rest) = arguments.trim().cut(' ')
+  (phrase, label) = (try rest).cut('=')
+  :teach(
+    :label(try parse_phrase(phrase), try parse_language(language), try parse_phrase(try label))
+  )
 }
 
 fn parse_phrase(text: Str) -> Phrase? { Phrase.of(unicode.trim(text)) }

@@ -20,6 +20,15 @@ test "a move has to name a piece and a point on the pitch" {
 }
 
 test "no line causes a panic" (arguments: List<u8>) {
-  verb = each("", "JOIN ", "MOVE ", "MOVE ball 0 ", "DEFINE ", "DEFINE a = open within ", "DROP ")
+  verb = each(
+    "",
+    "JOIN ",
+    "MOVE ",
+    "MOVE ball 0 ",
+    "DEFINE ",
+    "DEFINE a = open within ",
+    "LABEL es a = ",
+    "DROP ",
+  )
   _ = parse(concat([verb, arguments])) catch _ { return }
 }

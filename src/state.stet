@@ -4,9 +4,10 @@ import server/store
 import ./conditions { Conditions }
 import ./pitch { Piece, Point, Position }
 import ./refusal { Refusal }
-import ./words { key_of, Phrase }
+import ./words { key_of, Language, Phrase }
 
 const max_calls = 200
+const max_labels_per_call = 100
 
 // Each change makes a board with the next number. The number is saved, so it's never used twice.
 pub data Board { number: Int, position: Position }
@@ -14,9 +15,12 @@ pub data Board { number: Int, position: Position }
 // The phrase is in the club's language.
 pub data Call { phrase: Phrase, conditions: Conditions }
 
+data Label { phrase: Phrase }
+
 pub type State {
   pub readonly board: Frozen<Board> = Frozen.of(Board { number: 1, position: pitch.kickoff() }),
-  pub readonly calls: store.Table<Text, Call> = store.Table(),  // by the phrase's key
+  pub readonly calls: store.Table<Text, Call> = store.Table(),   // by the phrase's key
+  labels: store.Table<(Text, Language), Label> = store.Table(),  // by that key and a language
 }
 
 pub State is store.Tables
@@ -51,13 +55,17 @@ fn State.publish(edit self, position: Position) {
 
 // ## The calls
 
-pub type Teaching = define(Phrase, Conditions) | drop(Phrase)
+pub type Teaching =
+  | define(Phrase, Conditions)
+  | label(call: Phrase, language: Language, label: Phrase)
+  | drop(Phrase)
 
 // This makes a new board too, since each board lists the calls that fit.
 pub fn State.teach(edit self, teaching: Teaching) {
   @publish(@board.position)
   match teaching {
     :define(phrase, conditions) => @define(phrase, conditions)
+    :label(phrase, language, label) => @set_label(phrase, language, label)
     :drop(phrase) => @drop(phrase)
   }
 }
@@ -68,8 +76,24 @@ fn State.define(edit self, phrase: Phrase, conditions: Conditions) {
   @calls.put(key, Call { phrase, conditions })
 }
 
+fn State.set_label(edit self, phrase: Phrase, language: Language, label: Phrase) {
+  key = key_of(phrase)
+  if not @calls.has(key) { fail Refusal.unknown_call }
+  if not @labels.has((key, language)) and @labels.count_under(key) >= max_labels_per_call {
+    fail Refusal.too_many
+  }
+
+  @labels.put((key, language), Label { phrase: label })
+}
+
 fn State.drop(edit self, phrase: Phrase) {
   key = key_of(phrase)
   if not @calls.has(key) { fail Refusal.unknown_call }
   @calls.remove(key)
+  for label_key in @labels.all().under(key).keys() { @labels.remove(label_key) }
+}
+
+// Returns a call's label in a language, or the club's own words if it has none.
+pub fn State.label(self, phrase: Phrase, language: Language) -> Text {
+  @labels.get((key_of(phrase), language))?.phrase else phrase
 }

@@ -76,7 +76,7 @@ fn Session.send_news(edit self, edit connection: listener.Connection) {
   state = database.state()
   if state.board.number != @board_sent {
     @board_sent = state.board.number
-    send_lines(edit connection, view.board_lines(state))
+    send_lines(edit connection, view.board_lines(state, @language))
   }
 }
 
@@ -85,7 +85,7 @@ fn Session.run(edit self, command: Request, socket: net.Conn, tutors: config.Tok
   match command {
     :join(_, _) => fail Refusal.already_joined
     :rearrange(how) => database.change(rules.no_caller(), (state, _) => state.rearrange(how))
-    :list_calls => return view.call_lines(database.state()) + ["OK"]
+    :list_calls => return view.call_lines(database.state(), @language) + ["OK"]
     :tutor(token) => {
       if auth_throttle.verify_token_text(socket, token, tutors) is not :valid(_) {
         fail Refusal.bad_token
