@@ -222,3 +222,91 @@ test "labels outlast a new definition, but not a drop" {
     expect receive("ana").last() == "FITS time"
   })
 }
+
+// ## Shouting
+
+test "everyone sees a verdict, its position and the players who decided it" {
+  with_server(() => {
+    start_lesson()
+    _ = send("tess", "LABEL es time = ¡solo!")
+    _ = join("ana", "es")
+    _ = join("bo", "sv")
+    reasons: List<Text> = ["AT {kickoff}", "BECAUSE h9=carrier a9=distant"]
+    expect send("ana", "SHOUT 4 TIME!")
+      == ["OK right", "VERDICT 4 ana right time | ¡solo!"] + reasons
+    expect receive("bo") == ["VERDICT 4 ana right time | time"] + reasons
+    expect send("bo", "SHOUT 4 man on")
+      == ["OK wrong", "VERDICT 4 bo wrong man on | man on"] + reasons
+
+    // A label isn't an answer, and a newcomer gets no old verdicts.
+    expect send("ana", "SHOUT 4 ¡solo!").last() == "ERR unknown_call"
+    expect join("ken").size == 3
+  })
+}
+
+test "a shout is judged against the board that was on screen, and not the latest" {
+  with_server(() => {
+    start_lesson()
+    _ = join("ana")
+    _ = send("tess", "MOVE a9 0 2")
+    expect receive("ana")[2] == "FITS man on"
+
+    expect send("ana", "SHOUT 3 time")[..3]
+      == ["OK right", "VERDICT 3 ana right time | time", "AT {kickoff}"]
+    expect send("ana", "SHOUT 3 man on")[0] == "OK wrong"
+    expect send("ana", "SHOUT 4 time")[0] == "OK wrong"
+    expect send("ana", "SHOUT 4 man on")[0] == "OK right"
+    for number in [-1, 2, 5] {
+      expect send("ana", "SHOUT {number} time") == ["ERR unknown_board"]
+    }
+  })
+}
+
+test "nobody is judged by a definition that's newer than their board" {
+  with_server(() => {
+    start_lesson()
+    _ = join("ana")
+    for line in ["DEFINE time = no pressure within 20", "DEFINE man on = pressure within 5"] {
+      _ = send("tess", line)
+    }
+
+    expect send("ana", "SHOUT 3 time").last() == "ERR call_changed"
+    expect send("ana", "SHOUT 3 man on")[0] == "OK wrong"
+    expect send("ana", "SHOUT 4 time")[0] == "OK wrong"
+  })
+}
+
+test "shouts that race with a drag get their own board's verdict, and all hear them in one order" {
+  with_server(() => {
+    start_lesson()
+    for name in ["ana", "bo"] { _ = join(name) }
+    requests = [("ana", "SHOUT 3 time"), ("tess", "MOVE a9 0 2"), ("bo", "SHOUT 3 man on")]
+    heard = simulate(only: [], () => tasks.map(requests, ((name, line)) => {
+      (send(name, line) + receive(name)).filter(reply => reply.starts_with("VERDICT"))
+    }))
+
+    expect heard[0].sorted()
+      == ["VERDICT 3 ana right time | time", "VERDICT 3 bo wrong man on | man on"]
+    expect heard.all(verdicts => verdicts == heard[0])
+  })
+}
+
+test "a client that stops reading delays nobody, and later gets the verdict and the latest board" {
+  with_server(() => {
+    start_lesson()
+    _ = join("slow")
+    for _ in 0..4 {
+      expect exchange("tess", "MIRROR\n".repeat(100)).count(line => line == "OK") == 100
+    }
+
+    expect send("tess", "SHOUT 403 time")[0] == "OK right"
+
+    lines = receive("slow")
+    boards = lines.filter(line => line.starts_with("BOARD"))
+    expect boards.size < 400 and boards.last() == "BOARD 403 {kickoff}"
+    expect lines.has("VERDICT 403 tess right time | time")
+
+    // It can't have had a board on screen that it skipped.
+    expect send("slow", "SHOUT 402 time") == ["ERR unknown_board"]
+  })
+}

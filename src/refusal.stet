@@ -8,3 +8,5 @@ pub type Refusal =
   | tutor_only       // Only a tutor can change the calls.
   | unknown_call     // No call has those words in the club's language.
   | too_many         // There's no room for another call, or for another label of this one.
+  | unknown_board    // That board wasn't sent on this connection, or it was too long ago.
+  | call_changed     // The tutor has defined that call since that board.

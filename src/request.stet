@@ -9,6 +9,7 @@ import ./words { Language, Name, Phrase }
 pub type Request =
   | join(Name, Language)
   | rearrange(Rearrangement)
+  | shout(board: Int, phrase: Phrase)
   | list_calls
   | tutor(token: Text)
   | teach(Teaching)
@@ -21,6 +22,7 @@ pub fn parse(line: [u8]) -> Request {
     "MOVE" => parse_move(arguments)
     "MIRROR" => if arguments.is_blank() { :rearrange(:mirror) } else { none }
     "RESET" => if arguments.is_blank() { :rearrange(:reset) } else { none }
+    "SHOUT" => parse_shout(arguments)
     "CALLS" => if arguments.is_blank() { :list_calls } else { none }
     "TUTOR" => :tutor(arguments.trim())
     "DEFINE" => parse_define(arguments)
@@ -56,6 +58,11 @@ fn parse_piece(word: Str) -> Piece? {
 
 fn parse_point(x: Str, y: Str) -> Point? {
   Point { x: try pitch.X.of(try parse_meters(x)), y: try pitch.Y.of(try parse_meters(y)) }
+}
+
+fn parse_shout(arguments: Str) -> Request? {
+  (board, phrase) = arguments.trim().cut(' ')
+  :shout(try board.to_int(), try parse_phrase(try phrase))
 }
 
 fn parse_define(arguments: Str) -> Request? {

@@ -29,6 +29,7 @@ test "no line causes a panic" (arguments: List<u8>) {
     "DEFINE a = open within ",
     "LABEL es a = ",
     "DROP ",
+    "SHOUT 1 ",
   )
   _ = parse(concat([verb, arguments])) catch _ { return }
 }

@@ -2,18 +2,22 @@
 import server/saved_state
 import server/store
 import ./conditions { Conditions }
+import ./judge { Verdict }
 import ./pitch { Piece, Point, Position }
 import ./refusal { Refusal }
-import ./words { key_of, Language, Phrase }
+import ./words { key_of, Language, Name, Phrase }
 
 const max_calls = 200
 const max_labels_per_call = 100
+const shouts_kept = 1000  // for clients that are slow to read them
 
 // Each change makes a board with the next number. The number is saved, so it's never used twice.
 pub data Board { number: Int, position: Position }
 
-// The phrase is in the club's language.
-pub data Call { phrase: Phrase, conditions: Conditions }
+// The phrase is in the club's language. `since` is the first board that had these conditions.
+pub data Call { phrase: Phrase, conditions: Conditions, since: Int }
+
+pub data Shout { learner: Name, phrase: Phrase, board: Board, verdict: Verdict }
 
 data Label { phrase: Phrase }
 
@@ -21,9 +25,13 @@ pub type State {
   pub readonly board: Frozen<Board> = Frozen.of(Board { number: 1, position: pitch.kickoff() }),
   pub readonly calls: store.Table<Text, Call> = store.Table(),   // by the phrase's key
   labels: store.Table<(Text, Language), Label> = store.Table(),  // by that key and a language
+  pub readonly shouts: store.Table<Int, Shout> = store.Table(),  // numbered from 1
+  pub readonly shout_count: Int = 0,
 }
 
 pub State is store.Tables
+
+pub fn State.new() -> State { State {} }
 
 pub const database = saved_state.Database<State>.new()
 
@@ -73,7 +81,12 @@ pub fn State.teach(edit self, teaching: Teaching) {
 fn State.define(edit self, phrase: Phrase, conditions: Conditions) {
   key = key_of(phrase)
   if not @calls.has(key) and @calls.size() >= max_calls { fail Refusal.too_many }
-  @calls.put(key, Call { phrase, conditions })
+  since = match @calls.get(key) {
+    some(call) if call.conditions == conditions => call.since
+    else => @board.number
+  }
+
+  @calls.put(key, Call { phrase, conditions, since })
 }
 
 fn State.set_label(edit self, phrase: Phrase, language: Language, label: Phrase) {
@@ -96,4 +109,18 @@ fn State.drop(edit self, phrase: Phrase) {
 // Returns a call's label in a language, or the club's own words if it has none.
 pub fn State.label(self, phrase: Phrase, language: Language) -> Text {
   @labels.get((key_of(phrase), language))?.phrase else phrase
+}
+
+// ## Shouts
+
+// Judges what a learner shouted against the board that they saw, and keeps it for everyone to see.
+pub fn State.shout(edit self, learner: Name, seen: Board, phrase: Phrase) -> Verdict {
+  call = @calls.get(key_of(phrase)) else fail Refusal.unknown_call
+  if call.since > seen.number { fail Refusal.call_changed }
+  verdict = judge.verdict(seen.position, call.conditions)
+
+  @shout_count += 1
+  @shouts.insert(@shout_count, Shout { learner, phrase: call.phrase, board: seen, verdict })
+  @shouts.remove(@shout_count - shouts_kept)
+  verdict
 }

@@ -9,7 +9,8 @@ import server/listener
 import server/rules
 import ./refusal { Refusal }
 import ./request { Request }
-import ./state { database }
+import ./screen { Screen }
+import ./state { database, State }
 import ./view
 import ./words { Language, Name }
 
@@ -19,10 +20,17 @@ pub const options: listener.Options = listener.Options {
   shutdown_timeout: 4s,
   request_read_timeout: 60s,
   files_per_connection: 0,
+  memory_per_connection: 6 << 20,  // A full Screen, and a backlog of verdicts.
   limits: tasks.Limits { cpu: :per_slice(10s), memory: 16 << 20 },
 }
 
-type Session { name: Name, language: Language, is_tutor: Bool = false, board_sent: Int = 0 }
+type Session {
+  name: Name,
+  language: Language,
+  is_tutor: Bool = false,
+  screen: Screen = Screen(),
+  shouts_heard: Int,
+}
 
 pub fn handle_connection(edit connection: listener.Connection, tutors: config.Tokens) {
   connection.mark_idle()
@@ -54,15 +62,15 @@ pub fn handle_connection(edit connection: listener.Connection, tutors: config.To
 
 fn join(line: [u8]) -> Session {
   :join(name, language) = request.parse(line) else fail Refusal.join_first
-  Session { name, language }
+  Session { name, language, shouts_heard: database.state().shout_count }
 }
 
 // Keeps the client up to date until it sends a line. One that's slow skips to the latest board.
 fn Session.next_line(edit self, edit connection: listener.Connection) -> List<u8> {
   loop {
-    @send_news(edit connection)
+    send_lines(edit connection, @catch_up(database.state()))
     connection.flush()
-    news = database.watch(state => state.board.number != @board_sent) catch failure {
+    news = database.watch(state => @is_behind(state)) catch failure {
       Log.line("can't watch the board: {failure}")
       fail listener.EndReason.aborted
     }
@@ -72,12 +80,20 @@ fn Session.next_line(edit self, edit connection: listener.Connection) -> List<u8
   }
 }
 
-fn Session.send_news(edit self, edit connection: listener.Connection) {
-  state = database.state()
-  if state.board.number != @board_sent {
-    @board_sent = state.board.number
-    send_lines(edit connection, view.board_lines(state, @language))
+fn Session.is_behind(self, state: State) -> Bool {
+  state.board.number != @screen.latest() or state.shout_count != @shouts_heard
+}
+
+// Returns the lines that the client has yet to be sent.
+fn Session.catch_up(edit self, state: State) -> List<Text> {
+  var lines = view.verdicts_after(state, @shouts_heard, @language)
+  @shouts_heard = state.shout_count
+  if state.board.number != @screen.latest() {
+    @screen.show(state.board)
+    lines.append(view.board_lines(state, @language))
   }
+
+  lines
 }
 
 // Returns the reply's lines, once any change is on disk.
@@ -85,6 +101,11 @@ fn Session.run(edit self, command: Request, socket: net.Conn, tutors: config.Tok
   match command {
     :join(_, _) => fail Refusal.already_joined
     :rearrange(how) => database.change(rules.no_caller(), (state, _) => state.rearrange(how))
+    :shout(number, phrase) => {
+      seen = @screen.find(number) else fail Refusal.unknown_board
+      verdict = database.change(rules.no_caller(), (state, _) => state.shout(@name, seen, phrase))
+      return ["OK {view.outcome(verdict)}"]
+    }
     :list_calls => return view.call_lines(database.state(), @language) + ["OK"]
     :tutor(token) => {
       if auth_throttle.verify_token_text(socket, token, tutors) is not :valid(_) {
@@ -103,7 +124,7 @@ fn Session.run(edit self, command: Request, socket: net.Conn, tutors: config.Tok
 }
 
 fn send_lines(edit connection: listener.Connection, lines: [Text]) {
-  connection.send("{lines.join("\n")}\n")
+  if not lines.is_empty() { connection.send("{lines.join("\n")}\n") }
 }
 
 pub fn send_goodbye(socket: net.Conn, reason: listener.EndReason) {

@@ -1,18 +1,40 @@
 // The lines that show the board to a client. Only the labels of calls depend on their language.
 import ./conditions
-import ./judge
+import ./judge { Verdict }
 import ./measure { Mark }
 import ./pitch { meters_text, Player, Point, Position }
-import ./state { State }
+import ./state { Shout, State }
 import ./words { Language }
 
 pub fn board_lines(state: State, language: Language) -> List<Text> {
   board = state.board
   [
     "BOARD {board.number} {position_text(board.position)}",
-    marks_line(measure.survey(board.position)),
+    marks_line("MARKS", measure.survey(board.position)),
     fits_line(state, language),
   ]
+}
+
+// Returns the verdicts that came after the first `count`, which the client has had.
+pub fn verdicts_after(state: State, count: Int, language: Language) -> List<Text> {
+  shouts = state.shouts.all().after(count).values()
+  missed = state.shout_count - count - shouts.size
+  lines = shouts.flat_map(shout => verdict_lines(state, shout, language))
+  if missed > 0 { ["MISSED {missed}"] + lines } else { lines }
+}
+
+// These repeat the position, since the others may have moved on from it, or never had it.
+fn verdict_lines(state: State, shout: Shout, language: Language) -> List<Text> {
+  words = "{shout.phrase} | {state.label(shout.phrase, language)}"
+  [
+    "VERDICT {shout.board.number} {shout.learner} {outcome(shout.verdict)} {words}",
+    "AT {position_text(shout.board.position)}",
+    marks_line("BECAUSE", shout.verdict.marks),
+  ]
+}
+
+pub fn outcome(verdict: Verdict) -> Str {
+  if verdict.is_right { "right" } else { "wrong" }
 }
 
 pub fn call_lines(state: State, language: Language) -> List<Text> {
@@ -28,8 +50,8 @@ fn fits_line(state: State, language: Language) -> Text {
   if labels.is_empty() { "FITS" } else { "FITS {labels.join(" | ")}" }
 }
 
-fn marks_line(marks: [Mark]) -> Text {
-  var line = "MARKS"
+fn marks_line(heading: Str, marks: [Mark]) -> Text {
+  var line = "{heading}"
   for mark in marks { line.add(" {mark.player.name}={mark.role.name}") }
 
   line
