@@ -5,6 +5,7 @@ pub type Refusal =
   | join_first       // The first line has to be JOIN.
   | already_joined   // Only the first line can be JOIN.
   | bad_token        // That isn't a tutor's token.
+  | try_later        // This address has tried too many wrong tokens.
   | tutor_only       // Only a tutor can change the calls.
   | unknown_call     // No call has those words in the club's language.
   | too_many         // There's no room for another call, or for another label of this one.

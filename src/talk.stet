@@ -107,12 +107,10 @@ fn Session.run(edit self, command: Request, socket: net.Conn, tutors: config.Tok
       return ["OK {view.outcome(verdict)}"]
     }
     :list_calls => return view.call_lines(database.state(), @language) + ["OK"]
-    :tutor(token) => {
-      if auth_throttle.verify_token_text(socket, token, tutors) is not :valid(_) {
-        fail Refusal.bad_token
-      }
-
-      @is_tutor = true
+    :tutor(token) => match auth_throttle.verify_token_text(socket, token, tutors) {
+      :valid(_) => @is_tutor = true
+      :invalid => fail Refusal.bad_token
+      :try_later => fail Refusal.try_later
     }
     :teach(teaching) => {
       if not @is_tutor { fail Refusal.tutor_only }
