@@ -1,6 +1,8 @@
 // Decides whether a call's conditions hold in a position, and which players decided it.
+part proofs/judge
+
 import ./measure { Mark, Role }
-import ./pitch { meter, Length, Player, Point, Position, Team }
+import ./pitch { are_mirrored, meter, Length, Player, Point, Position, Team }
 
 const switch_width = 20 * meter  // How far sideways a player has to be to count as across.
 
@@ -21,19 +23,24 @@ pub fn fits(position: Position, conditions: [Condition]) -> Bool {
   conditions.all(condition => holds(position, carrier, condition))
 }
 
-// A right call is explained by all of its conditions, and a wrong one by those that failed.
 pub fn verdict(position: Position, conditions: [Condition]) -> Verdict {
   carrier = measure.carrier(position) else return Verdict { is_right: false, marks: [] }
   is_right = fits(position, conditions)
-  reasons = conditions.flat_map(condition => {
-    if holds(position, carrier, condition) == is_right {
-      evidence(position, carrier, condition)
-    } else {
-      []
-    }
-  })
-
+  reasons = conditions.flat_map(condition => reasons_from(position, carrier, condition, is_right))
   Verdict { is_right, marks: [Mark { player: carrier, role: :carrier }] + without_repeats(reasons) }
+}
+
+// A right call is explained by all of its conditions, and a wrong one by those that failed.
+fn reasons_from(
+  position: Position,
+  carrier: Player,
+  condition: Condition,
+  is_right: Bool,
+) -> List<Mark> {
+  if holds(position, carrier, condition) != is_right { return [] }
+  Player.all.flat_map(
+    player => measure.mark(player, part_played(position, carrier, condition, player))
+  )
 }
 
 fn without_repeats(marks: [Mark]) -> List<Mark> {
@@ -90,16 +97,9 @@ fn lies(direction: Direction, team: Team, from: Point, to: Point) -> Bool {
 
 // ## The players who decided a condition
 
-fn evidence(position: Position, carrier: Player, condition: Condition) -> List<Mark> {
-  Player.all.filter_map(player => Mark {
-    player,
-    role: try part_played(position, carrier, condition, player),
-  })
-}
-
 // Points out the players who meet the condition. If none does, it shows why not.
 fn part_played(position: Position, carrier: Player, condition: Condition, player: Player) -> Role? {
-  if not Player.all.any(other => is_in_zone(position, carrier, condition, other)) {
+  if is_zone_empty(position, carrier, condition) {
     return if is_nearest(position, carrier, condition, player) { :distant } else { none }
   }
 
@@ -120,6 +120,10 @@ fn part_played(position: Position, carrier: Player, condition: Condition, player
   } else {
     shortfall(position, carrier, condition, player)
   }
+}
+
+fn is_zone_empty(position: Position, carrier: Player, condition: Condition) -> Bool {
+  not Player.all.any(player => is_in_zone(position, carrier, condition, player))
 }
 
 fn is_nearest(position: Position, carrier: Player, condition: Condition, player: Player) -> Bool {

@@ -1,5 +1,7 @@
 // Measures a position: who has the ball, who's pressing, which lanes are open and who's offside.
-import ./pitch { meter, Player, Point, Position, Team }
+part proofs/measure
+
+import ./pitch { are_mirrored, are_opposite, meter, Player, Point, Position, Team }
 
 const control_range = 2 * meter
 pub const pressure_range = 5 * meter
@@ -101,7 +103,11 @@ pub data Mark { player: Player, role: Role }
 // Returns what every board shows. It's empty if the ball is loose.
 pub fn survey(position: Position) -> List<Mark> {
   holder = carrier(position) else return []
-  Player.all.filter_map(player => Mark { player, role: try role_of(position, holder, player) })
+  Player.all.flat_map(player => mark(player, role_of(position, holder, player)))
+}
+
+pub fn mark(player: Player, role: Role?) -> List<Mark> {
+  [Mark { player, role: role else return [] }]
 }
 
 fn role_of(position: Position, holder: Player, player: Player) -> Role? {

@@ -74,5 +74,13 @@ pub fn Position.place(edit self, piece: Piece, to: Point) {
 pub fn Point.mirrored(self) -> Point { Point { x: -@x, y: @y } }
 
 pub fn Position.mirrored(self) -> Position {
+  claim are_mirrored(self, result)
+
   Position { ball: @ball.mirrored(), players: arrays.map(@players, point => point.mirrored()) }
+}
+
+pub spec fn are_opposite(a: Point, b: Point) -> Bool { a.x == -b.x and a.y == b.y }
+
+pub spec fn are_mirrored(a: Position, b: Position) -> Bool {
+  are_opposite(a.ball, b.ball) and every player: Player { are_opposite(a.at(player), b.at(player)) }
 }
