@@ -24,6 +24,8 @@ pub fn fits(position: Position, conditions: [Condition]) -> Bool {
 }
 
 pub fn verdict(position: Position, conditions: [Condition]) -> Verdict {
+  claim result.is_right == fits(position, conditions)
+
   carrier = measure.carrier(position) else return Verdict { is_right: false, marks: [] }
   is_right = fits(position, conditions)
   reasons = conditions.flat_map(condition => reasons_from(position, carrier, condition, is_right))

@@ -38,10 +38,35 @@ fn has_ball(position: Position, player: Player) -> Bool {
 // ## Offside
 
 pub fn is_offside(position: Position, player: Player) -> Bool {
+  // Nobody is offside in his own half, or level with the ball, or with two opponents to beat.
+  claim if player.team is :home {
+    if result { position.at(player).y > max(position.ball.y, 0) }
+  }
+
+  claim if player.team is :away {
+    if result { position.at(player).y < min(position.ball.y, 0) }
+  }
+
+  claim every one: Player, another: Player {
+    if one != another
+        and plays_onside(position, one, player)
+        and plays_onside(position, another, player) {
+      not result
+    }
+  }
+
   line = depth(player.team, position.at(player))
   line > 0
     and line > depth(player.team, position.ball)
     and defenders_from(position, player.team, line) < 2
+}
+
+spec fn plays_onside(position: Position, defender: Player, attacker: Player) -> Bool {
+  match (attacker.team, defender.team) {
+    (:home, :away) => position.at(defender).y >= position.at(attacker).y
+    (:away, :home) => position.at(defender).y <= position.at(attacker).y
+    else => false
+  }
 }
 
 // Whether a player is the attackers' second-last opponent, or level with him.

@@ -9,6 +9,10 @@ pub type Screen { boards: Deque<Frozen<Board>> = Deque() }
 pub fn Screen.new() -> Screen { Screen {} }
 
 pub fn Screen.show(edit self, board: Frozen<Board>) {
+  // It remembers only boards that were shown, and forgets only the oldest of too many.
+  spec before = (old @boards).into_list()
+  claim @boards.into_list() == before[(if before.size >= 10_000 { 1 } else { 0 })..] + [board]
+
   if @boards.size >= max_boards { @boards.pop_front() }
   @boards.push_back(board)
 }
@@ -16,6 +20,9 @@ pub fn Screen.show(edit self, board: Frozen<Board>) {
 pub fn Screen.latest(self) -> Int? { @boards.last()?.number }
 
 pub fn Screen.find(self, number: Int) -> Frozen<Board>? {
+  claim if result is some(board) { board.number == number and @boards.has(board) }
+  claim (result is none) == @boards.all(board => board.number != number)
+
   for i in reverse 0..@boards.size {
     if @boards[i].number == number { return @boards[i] }
   }

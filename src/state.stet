@@ -115,6 +115,13 @@ pub fn State.label(self, phrase: Phrase, language: Language) -> Text {
 
 // Judges what a learner shouted against the board that they saw, and keeps it for everyone to see.
 pub fn State.shout(edit self, learner: Name, seen: Board, phrase: Phrase) -> Verdict {
+  // The current board plays no part, and the call is no newer than the board that was seen.
+  claim succeeds == ((old @calls).get(key_of(phrase)) is some(known) and known.since <= seen.number)
+  claim if succeeds {
+    (old @calls).get(key_of(phrase)) is some(known)
+      and result == judge.verdict(seen.position, known.conditions)
+  }
+
   call = @calls.get(key_of(phrase)) else fail Refusal.unknown_call
   if call.since > seen.number { fail Refusal.call_changed }
   verdict = judge.verdict(seen.position, call.conditions)

@@ -98,6 +98,15 @@ fn Session.catch_up(edit self, state: State) -> List<Text> {
 
 // Returns the reply's lines, once any change is on disk.
 fn Session.run(edit self, command: Request, socket: net.Conn, tutors: config.Tokens) -> List<Text> {
+  // A shout is judged against the board that it names, as this client was sent it.
+  claim before State.shout(_, _, judged, _) {
+    command is :shout(named, _) and (old @screen).find(named) is some(shown) and judged == shown
+  }
+
+  // Only a valid token makes a tutor, and only a tutor teaches.
+  claim if @is_tutor and not old @is_tutor { auth_throttle.verify_token_text returned :valid(_) }
+  claim if not old @is_tutor { State.teach never called }
+
   match command {
     :join(_, _) => fail Refusal.already_joined
     :rearrange(how) => database.change(rules.no_caller(), (state, _) => state.rearrange(how))

@@ -63,3 +63,13 @@ fn position_text(position: Position) -> Text {
 }
 
 fn point_text(point: Point) -> Text { "{meters_text(point.x)},{meters_text(point.y)}" }
+
+// ## Every language's view holds the same positions and marks
+
+pub proof fn boards_agree(state: State, one: Language, another: Language) {
+  claim board_lines(state, one)[..2] == board_lines(state, another)[..2]
+}
+
+pub proof fn verdicts_agree(state: State, shout: Shout, one: Language, another: Language) {
+  claim verdict_lines(state, shout, one)[1..] == verdict_lines(state, shout, another)[1..]
+}
