@@ -1,0 +1,113 @@
+#!/usr/bin/env python3
+"""Runs the built server on real sockets: the sample lesson, a restart, and the largest sizes."""
+import os
+import socket
+import subprocess
+import time
+from concurrent.futures import ThreadPoolExecutor
+from pathlib import Path
+
+PORT = int(os.environ["PORT"])
+TOKEN = "0123456789abcdef0123"
+LESSON = Path(__file__).resolve().parent.parent / "lessons" / "english.txt"
+
+
+class Client:
+    def __init__(self, name, language):
+        self.socket = socket.create_connection(("127.0.0.1", PORT), timeout=60)
+        self.lines = self.socket.makefile(encoding="utf-8")
+        self.latest = {}  # The last line of each kind, without its first word.
+        assert self.ask(f"JOIN {name} {language}") == "OK"
+        self.read_until("FITS")
+
+    def read_until(self, *kinds):
+        for line in self.lines:
+            kind, _, self.latest[kind] = line.rstrip("\n").partition(" ")
+            if kind in kinds:
+                return line.rstrip("\n")
+        raise AssertionError("the server closed the connection")
+
+    def ask(self, request):
+        self.socket.sendall(f"{request}\n".encode())
+        return self.read_until("OK", "ERR")
+
+    def change(self, request):
+        assert self.ask(request) == "OK", request
+        self.read_until("FITS")
+
+    def board(self):
+        return int(self.latest["BOARD"].split()[0])
+
+    def catch_up_to(self, board):
+        while self.board() < board:
+            self.read_until("FITS")
+
+
+def sign_in_tutor():
+    tutor = Client("Tess", "en")
+    assert tutor.ask(f"TUTOR {TOKEN}") == "OK"
+    return tutor
+
+
+def with_server(data, scene):
+    command = [os.environ["PROGRAM"], "--listen", f"127.0.0.1:{PORT}"]
+    settings = dict(os.environ, TUTORS=f"tess:{TOKEN}", DATA=data)
+    server = subprocess.Popen(command, env=settings, stdout=subprocess.PIPE)
+    try:
+        assert server.stdout.readline().startswith(b"listening")
+        started = time.monotonic()
+        scene()
+        print(f"{scene.__name__}: {time.monotonic() - started:.1f} s")
+        server.terminate()
+        assert server.wait(20) == 0
+    finally:
+        server.kill()
+
+
+def teach_the_lesson():
+    tutor = sign_in_tutor()
+    for line in LESSON.read_text(encoding="utf-8").splitlines():
+        tutor.change(line)
+
+
+def practice_after_a_restart():
+    ana = Client("Ana", "es")
+    ana.change("MOVE ball -20 5 h11 -20 5 a7 -20 8 a9 0 14 h7 25 5")
+    assert ana.latest["FITS"] == "¡atrás! | ¡te llegan! | ¡a tu derecha! | ¡cambia de banda!"
+    for call in ["go back", "man on", "on your right", "switch it"]:
+        assert ana.ask(f"SHOUT {ana.board()} {call}") == "OK right"
+    for call in ["time", "on your left", "offside"]:
+        assert ana.ask(f"SHOUT {ana.board()} {call}") == "OK wrong"
+
+
+def fill_the_calls():
+    """200 calls with the most conditions, and the most labels on one, all as long as can be."""
+    tutor = sign_in_tutor()
+    conditions = " and ".join(["no offside", "open behind"] * 4)
+    for i in range(200):
+        tutor.change(f"DEFINE {i:0120} = {conditions}")
+    for i in range(100):
+        tutor.change(f"LABEL {i:035} {0:0120} = {i:1>120}")
+    assert tutor.ask("DEFINE another = open") == "ERR too_many"
+    assert tutor.latest["FITS"].count("|") == 199
+
+
+def drag_and_shout_in_a_crowd():
+    """100 learners each drag and shout at once, with all 200 calls fitting."""
+    learners = [Client(f"p{i}", f"{i:035}") for i in range(100)]
+    first = learners[0].board()
+
+    def practice(learner):
+        learner.change(f"MOVE a1 {learners.index(learner) / 10} 50")
+        assert learner.ask(f"SHOUT {first} {0:0120}") == "OK right"
+        learner.catch_up_to(first + len(learners))
+        return learner.latest["BOARD"]
+
+    with ThreadPoolExecutor(len(learners)) as pool:
+        assert len(set(pool.map(practice, learners))) == 1
+
+
+with_server("lesson", teach_the_lesson)
+with_server("lesson", practice_after_a_restart)
+with_server("full", fill_the_calls)
+with_server("full", drag_and_shout_in_a_crowd)
