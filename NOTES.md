@@ -13,3 +13,19 @@
 4. A call that my board says fits is judged right, and any other is judged wrong.
 5. Everyone sees each verdict, and the players that made the call right or wrong.
 6. Only the tutor can change the calls, and a change that was confirmed is never lost.
+
+## Other rules that a user would notice
+- A phrase matches whatever its case, spacing and punctuation. Accents count.
+- A shout that isn't one of the club's phrases gets `unknown_call`, and nobody else hears of it.
+- A call with no label in your language is shown in the club's words.
+- You can shout for any of the last 10,000 boards that your connection was sent, and for no other. So after reconnecting, use the new board.
+- A shout gets `call_changed` if the call's conditions are newer than its board. Defining the same conditions again doesn't make them new.
+- While the ball is loose, every call is wrong and no player is pointed out.
+- A right verdict points out the players behind all of its conditions, and a wrong one only those behind the conditions that failed. If nobody is in a condition's direction at all, it points out nobody but the carrier.
+- A slow client skips to the latest board. A newcomer gets no earlier verdicts.
+- If two people move the same piece, the later move wins. All 22 players are always on the pitch, and may share a spot.
+- Names aren't unique or checked, so two learners can have the same one.
+- Labels outlast a new definition of their call.
+- A bad first line or a wrong token closes the connection. After the first line, blank lines are ignored.
+- A client has a minute to join, and a minute to finish a line that it has begun. Otherwise it may stay silent.
+- The limits are 200 calls, 8 conditions and 100 labels for each, and in bytes, 1,024 for a line, 120 for a phrase, 64 for a name and 35 for a language. A name has no spaces, and no name or phrase has `|`, `=` or a control character.

@@ -1,3 +1,81 @@
 # Pitch Calls Practice Board
 
-A TCP server that shares a soccer tactics board, for practicing the calls that teammates shout.
+A TCP server that shares one soccer tactics board, for teaching the calls that teammates shout. A tutor defines calls such as *man on* in terms of pressure, open passing lanes and offside. Everyone drags the players and the ball, and sees which calls fit, labeled in their own language. A learner answers in the club's language, and everyone sees the verdict and the players who decided it.
+
+## Running it
+
+    stet build
+    export TOKEN=$(python3 -c 'import secrets; print(secrets.token_hex(16))')
+    TUTORS=tess:$TOKEN tmp/main --listen 127.0.0.1:7400 &
+
+TUTORS lists each tutor's `name:token`, with commas between them. The board and the calls are saved in ./data, or in the folder that DATA names. Anyone who can reach the port can join, and nothing is encrypted, so keep it on the club's own network.
+
+Once it's listening, load the sample lesson, which teaches seven English calls to speakers of Spanish, Portuguese and French:
+
+    (echo JOIN Tess en; echo TUTOR $TOKEN; cat lessons/english.txt) | nc -N 127.0.0.1 7400
+
+Then join with `nc 127.0.0.1 7400`. Here `>` marks what you type, and `…` shortens a line.
+
+    > JOIN Ana es
+    OK
+    BOARD 29 ball=0,0 h1=0,-50 h2=24,-32 … a11=24,16
+    MARKS h1=open h2=open … h9=carrier h10=open h11=open
+    FITS ¡a tu izquierda! | ¡solo!
+    > MOVE a9 0 3
+    OK
+    BOARD 30 ball=0,0 h1=0,-50 h2=24,-32 … a11=24,16
+    MARKS h1=open h2=open … h9=carrier h10=open h11=open a9=pressing
+    FITS ¡atrás! | ¡te llegan! | ¡a tu izquierda!
+    > SHOUT 30 Man on!
+    OK right
+    VERDICT 30 Ana right man on | ¡te llegan!
+    AT ball=0,0 h1=0,-50 h2=24,-32 … a11=24,16
+    BECAUSE h9=carrier a9=pressing
+
+## The protocol
+Both sides send lines of UTF-8. Each request gets one `OK` or `ERR reason`, in order. src/refusal.stet explains the reasons, apart from `not_saved` and `maybe_saved`, which mean that the disk failed. A refused request changes nothing.
+
+| Request | What it does |
+|-|-|
+| `JOIN name language` | Has to come first. The language is a tag, such as `es` or `pt-br` |
+| `MOVE piece x y …` | Moves one or more pieces at once: `ball`, `h1` to `h11`, or `a1` to `a11` |
+| `MIRROR`, `RESET` | Flips the pitch left to right, or sets it up for kickoff |
+| `SHOUT board phrase` | Answers for the board with that number, which is the one on your screen. The reply is `OK right` or `OK wrong` |
+| `CALLS` | Sends `CALL phrase = conditions \| label` for each call, and then `OK` |
+| `TUTOR token` | Allows the three requests below |
+| `DEFINE phrase = conditions` | Adds or replaces a call. The phrase is in the club's language |
+| `LABEL language phrase = label` | Gives a call its label in a language |
+| `DROP phrase` | Removes a call and its labels |
+
+The server also sends these, between replies:
+
+| Lines | When |
+|-|-|
+| `BOARD number positions`, `MARKS roles`, `FITS label \| …` | On joining, and after each change |
+| `VERDICT board name right\|wrong phrase \| label`, `AT positions`, `BECAUSE roles` | After anyone's shout |
+| `MISSED count` | If you fell over 1,000 verdicts behind |
+| `BYE reason` | Before it closes, for `full`, `line_too_long` or `shutting_down` |
+
+Positions are in meters, to a tenth, from the center spot: x from -34 to 34, and y from -52.5 to 52.5. The home team (`h`) attacks toward +y, with +x on its right. src/measure.stet explains the roles.
+
+## Defining a call
+A call fits when someone has the ball and all of its conditions hold. They're joined by `and`, and each is `[no] MEASURE [DIRECTION] [within METERS]`.
+
+- The **carrier** is the player nearest the ball, on either team, if he's within 2 m of it. After a tie, nobody has it.
+- **`pressure`** asks for an opponent within 5 m of the carrier, unless `within` gives another range.
+- **`open`** asks for an onside teammate, with no opponent within 1.5 m of the straight pass to him. An opponent who's level with the ball or behind it, along that pass, doesn't count.
+- **`offside`** asks for a teammate who's past the halfway line, the ball and the second-last opponent. Level is onside.
+- **`left`, `right`, `ahead` and `behind`** are quarter circles around the carrier, as he faces the goal that he's attacking. A diagonal belongs to both of its quarters. **`across`** is the other side of the pitch's long center line, and at least 20 m sideways.
+
+## What's proved and what's tested
+Proved, for every position:
+- Mirroring the pitch, and swapping `left` and `right` in a call, changes neither its verdict nor the players that the verdict points out. It doesn't change the board's marks either.
+- A shout is judged against the board whose number it gives, from those that its connection has recorded as sent. That the record matches what was sent is only tested, and so is noticing that a call has changed since that board.
+- For any one board or verdict, the lines of positions and roles are the same in every language. That they spell out the right positions is only tested.
+- A verdict is right exactly when the call fits. Listing those calls in `FITS` is only tested.
+- Nobody is offside in his own half, level with or behind the ball, or with two opponents level with him or nearer their goal line. That everyone else is offside is only tested.
+- A connection's requests change the calls only after the library has accepted its token.
+
+Checked on every change: a board's number is never used for another position.
+
+The rest is only tested. That includes the geometry, which is compared with plain models, the choice of players to point out, parsing, that everyone gets each board and verdict, and that a confirmed change survives a crash. test/run.py runs the built server with 200 calls and 100 learners at once.
