@@ -111,7 +111,6 @@ proof fn mirror_keeps_nearest(
         == measure.distance_squared(b.at(carrier), b.at(other))
   } by {
     mirror_keeps_player(a, b, carrier, condition, other)
-    measure.mirror_keeps_distance(a, b, carrier, other)
   }
 }
 
@@ -132,7 +131,6 @@ proof fn mirror_keeps_shortfall(
       and measure.is_offside(a, other) == measure.is_offside(b, other)
       and measure.blocks(a, player, other) == measure.blocks(b, player, other)
   } by {
-    mirror_keeps_player(a, b, carrier, condition, other)
     measure.mirror_keeps_offside(a, b, carrier.team, other)
     measure.mirror_keeps_block(a, b, player, other)
   }
@@ -167,7 +165,6 @@ proof fn mirror_keeps_player(
   claim is_in_zone(a, carrier, condition, player) == is_in_zone(b, carrier, swapped, player)
   claim meets(a, carrier, condition, player) == meets(b, carrier, swapped, player)
 
-  measure.mirror_keeps_distance(a, b, carrier, player)
   measure.mirror_keeps_offside(a, b, carrier.team, player)
   measure.mirror_keeps_open(a, b, player)
 }

@@ -1,11 +1,6 @@
 // Mirroring the pitch changes no measurement.
 part of measure
 
-pub proof fn mirror_keeps_distance(a: Position, b: Position, from: Player, to: Player) {
-  require are_mirrored(a, b)
-  claim distance_squared(a.at(from), a.at(to)) == distance_squared(b.at(from), b.at(to))
-}
-
 proof fn mirror_keeps_gap(a: Position, b: Position, player: Player) {
   require are_mirrored(a, b)
   claim distance_squared(a.at(player), a.ball) == distance_squared(b.at(player), b.ball)
@@ -37,6 +32,23 @@ pub proof fn mirror_keeps_offside(a: Position, b: Position, team: Team, player: 
   require are_mirrored(a, b)
   claim is_offside(a, player) == is_offside(b, player)
   claim holds_offside_line(a, team, player) == holds_offside_line(b, team, player)
+
+  // These counts are all that offside asks of the other players, so they keep the search short.
+  mirror_keeps_defenders(a, b, player.team, depth(player.team, a.at(player)))
+  mirror_keeps_defenders(a, b, team, depth(team, a.at(player)))
+  mirror_keeps_defenders(a, b, team, depth(team, a.at(player)) + 1)
+}
+
+proof fn mirror_keeps_defenders(a: Position, b: Position, team: Team, line: Int) {
+  require are_mirrored(a, b)
+  claim defenders_from(a, team, line) == defenders_from(b, team, line)
+
+  // The two counts test each player alike.
+  count_same(
+    Player.all,
+    other => other.team != team and depth(team, a.at(other)) >= line,
+    other => other.team != team and depth(team, b.at(other)) >= line,
+  )
 }
 
 pub proof fn mirror_keeps_block(a: Position, b: Position, blocker: Player, receiver: Player) {
@@ -61,7 +73,6 @@ pub proof fn mirror_keeps_survey(a: Position, b: Position) {
   mirror_keeps_carrier(a, b)
   if carrier(a) is some(holder) {
     prove every player: Player { role_of(a, holder, player) == role_of(b, holder, player) } by {
-      mirror_keeps_distance(a, b, holder, player)
       mirror_keeps_offside(a, b, player.team, player)
       mirror_keeps_open(a, b, player)
     }
