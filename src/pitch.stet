@@ -2,7 +2,6 @@
 //
 // Lengths are whole tenths of a meter, so that no rounding can differ between a position and its
 // mirror image. The center spot is (0, 0). The home team attacks toward +y, with +x on its right.
-import arrays
 
 type Meters = Decimal(1)  // A length as clients write it. Its units are those tenths.
 
@@ -76,7 +75,14 @@ pub fn Point.mirrored(self) -> Point { Point { x: -@x, y: @y } }
 pub fn Position.mirrored(self) -> Position {
   claim are_mirrored(self, result)
 
-  Position { ball: @ball.mirrored(), players: arrays.map(@players, point => point.mirrored()) }
+  var players = @players
+  for i in 0..players.size {
+    invariant every done in 0..i { are_opposite(@players[done], players[done]) }
+
+    players[i] = @players[i].mirrored()
+  }
+
+  Position { ball: @ball.mirrored(), players }
 }
 
 pub spec fn are_opposite(a: Point, b: Point) -> Bool { a.x == -b.x and a.y == b.y }
