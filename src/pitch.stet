@@ -76,11 +76,7 @@ pub fn Position.mirrored(self) -> Position {
   claim are_mirrored(self, result)
 
   var players = @players
-  for i in 0..players.size {
-    invariant every done in 0..i { are_opposite(@players[done], players[done]) }
-
-    players[i] = @players[i].mirrored()
-  }
+  for i in 0..players.size { players[i] = @players[i].mirrored() }
 
   Position { ball: @ball.mirrored(), players }
 }
