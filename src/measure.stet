@@ -24,10 +24,31 @@ pub fn depth(team: Team, point: Point) -> Int {
 
 // Returns none if the ball is loose, as it is when two players are equally near it.
 pub fn carrier(position: Position) -> Player? {
+  claim every player: Player { (result == player) == is_on_the_ball(position, player) }
+
+  prove every player: Player {
+    has_ball(position, player) == is_on_the_ball(position, player)
+  }
+
   Player.all.filter(player => has_ball(position, player)).first()
 }
 
+// He's within 2 m of the ball, and nearer to it than everyone else.
+spec fn is_on_the_ball(position: Position, player: Player) -> Bool {
+  squared_gap(position.at(player), position.ball) <= 20 * 20 and every other: Player {
+    other == player
+      or squared_gap(position.at(other), position.ball)
+        > squared_gap(position.at(player), position.ball)
+  }
+}
+
+pub spec fn squared_gap(a: Point, b: Point) -> Int {
+  (a.x - b.x) * (a.x - b.x) + (a.y - b.y) * (a.y - b.y)
+}
+
 fn has_ball(position: Position, player: Player) -> Bool {
+  claim result == is_on_the_ball(position, player)
+
   gap = distance_squared(position.at(player), position.ball)
   is_within(position.at(player), position.ball, control_range)
     and Player.all.all(
@@ -55,10 +76,26 @@ pub fn is_offside(position: Position, player: Player) -> Bool {
     }
   }
 
+  // Everyone else is offside.
+  claim result
+    or not is_past_halfway_and_ball(position, player)
+    or any one: Player, another: Player {
+      one != another
+        and plays_onside(position, one, player)
+        and plays_onside(position, another, player)
+    }
+
   line = depth(player.team, position.at(player))
   line > 0
     and line > depth(player.team, position.ball)
     and defenders_from(position, player.team, line) < 2
+}
+
+spec fn is_past_halfway_and_ball(position: Position, player: Player) -> Bool {
+  match player.team {
+    :home => position.at(player).y > max(position.ball.y, 0)
+    :away => position.at(player).y < min(position.ball.y, 0)
+  }
 }
 
 spec fn plays_onside(position: Position, defender: Player, attacker: Player) -> Bool {
