@@ -1,4 +1,6 @@
 // Positions for the tests.
+import random
+import ./judge { Condition, Direction, Measure }
 import ./pitch { Player, Point, Position }
 import ./request
 
@@ -22,3 +24,33 @@ pub fn drill(moves: Str) -> Position {
 // Moves every opponent but a1 back to the halfway line, out on the wing.
 pub const high_line =
   "a2 34 0 a3 34 0 a4 34 0 a5 34 0 a6 34 0 a7 34 0 a8 34 0 a9 34 0 a10 34 0 a11 34 0"
+
+// Scatters the players on a grid, so that they're often level, on a diagonal or exactly in range.
+// Someone on either team usually has the ball, though it's seldom right at his feet.
+pub fn scatter(edit rng: random.Rng) -> Position {
+  spacing = [1, 5, 10, 15, 25, 50][rng.below(6)]
+  steps = if spacing == 1 { 300 } else { 6 }
+  middle = [-200, 0, 200][rng.below(3)]
+  var position = pitch.kickoff()
+  for edit point in position.players {
+    point = Point {
+      x: spacing * spread(edit rng, steps),
+      y: middle + spacing * spread(edit rng, steps),
+    }
+  }
+
+  near = position.players[rng.below(22)]
+  position.ball = Point { x: near.x + 5 * spread(edit rng, 3), y: near.y + 4 * spread(edit rng, 4) }
+  position
+}
+
+fn spread(edit rng: random.Rng, limit: Int) -> Int { rng.below(2 * limit + 1) - limit }
+
+pub fn draw_conditions(edit rng: random.Rng) -> List<Condition> {
+  List.filled_by(1 + rng.below(3), _ => Condition {
+    is_wanted: rng.below(2) == 0,
+    measure: Measure.all[rng.below(Measure.all.size)],
+    direction: Direction.all[rng.below(Direction.all.size)],
+    range: [0, 30, 50, 100, 200, 1260][rng.below(6)],
+  })
+}

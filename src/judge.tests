@@ -1,4 +1,6 @@
-import ./drills { drill, high_line }
+import random
+import ./drills { draw_conditions, drill, high_line, scatter }
+import ./model
 
 fn wants(measure: Measure, direction: Direction = :anywhere, range: Length = 1260) -> Condition {
   Condition { is_wanted: true, measure, direction, range }
@@ -41,6 +43,16 @@ test "a wrong call shows only the conditions that failed, and nobody twice for o
   conditions = [wants(:pressure, range: 50), wants(:open, :right), wants(:pressure, range: 40)]
   expect judged("h8 0 0 a4 0 3 h7 20 0", conditions) == "right: h8=carrier a4=pressing h7=open"
   expect judged("h8 0 0 a4 0 9 h7 20 0", conditions) == "wrong: h8=carrier a4=distant"
+}
+
+test "the away team's wrong calls are explained as it faces, toward the home goal" {
+  line = high_line.replace("a", "h")
+  expect judged("{line} a8 0 0 a11 20 0 a9 30 -20 a7 -20 0 h4 9 0 h5 15 -10", [wants(:open, :left)])
+    == "wrong: a8=carrier h4=blocking a9=offside a11=covered"
+  expect judged("{line} h2 9 -20 a8 0 0 a9 0 -20", [wants(:offside, :ahead)])
+    == "wrong: a8=carrier h2=offside_line a9=onside"
+  expect judged("a8 0 0 h4 0 -3 h5 0 6", [wants(:pressure, :behind, 50)])
+    == "wrong: a8=carrier h5=distant"
 }
 
 expect judged("a4 0 3", [forbids(wants(:offside))]) == "wrong: "
@@ -131,4 +143,36 @@ test "verdicts match the model" (steps: [(Step, Step); 22], holder: Player, mete
       }
     }
   }
+}
+
+// ## Every player that's pointed out
+
+// Compares a drawn position's verdicts with the model's, and returns them.
+fn compare_verdicts(seed: u64) -> List<Verdict> {
+  var rng = random.new(seed)
+  position = scatter(edit rng)
+  List.filled_by(8, _ => {
+    conditions = draw_conditions(edit rng)
+    found = verdict(position, conditions)
+    expect found == model.verdict(position, conditions)
+    expect fits(position, conditions) == found.is_right
+    found
+  })
+}
+
+test "right and wrong verdicts point out the model's players" (seed: u64) {
+  _ = compare_verdicts(seed)
+}
+
+test "the model is compared on every role, for both teams and both outcomes" {
+  var seen = Set<(Int, Bool, Int)>()
+  for seed in 0..300 {
+    for found in compare_verdicts(u64(seed)) {
+      for mark in found.marks {
+        seen.add((Int(found.marks[0].player.team), found.is_right, Int(mark.role)))
+      }
+    }
+  }
+
+  expect seen.size == 2 * 2 * Role.all.size
 }

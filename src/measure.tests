@@ -1,4 +1,6 @@
-import ./drills { drill, high_line }
+import random
+import ./drills { drill, high_line, scatter }
+import ./model
 
 test "the nearest player within two meters has the ball" {
   expect carrier(drill("h8 0 2")) == :h8
@@ -51,4 +53,12 @@ test "lanes match a model in floating point" (to: (Near, Near), spot: (Near, Nea
   blocked =
     can_intercept(from, Point { x: 7 + x, y: y - 3 }, Point { x: 7 + spot.0, y: spot.1 - 3 })
   expect blocked == (forward > 1e-9 and gap <= 15.0 + 1e-9)
+}
+
+test "the board's marks match the model" (seed: u64) {
+  var rng = random.new(seed)
+  for _ in 0..10 {
+    position = scatter(edit rng)
+    expect survey(position) == model.marks(position)
+  }
 }
