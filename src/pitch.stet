@@ -18,7 +18,18 @@ pub type Length = Int where 0 <= it <= max_length
 
 pub fn parse_meters(text: Str) -> Int? { Meters.read(text)?.units }
 
-pub fn meters_text(tenths: Int) -> Text { Meters.units(tenths).text().without_trailing_zeros() }
+pub fn meters_text(tenths: Int) -> Text {
+  claim result == spelled_meters(tenths)
+
+  Meters.units(tenths).text().without_trailing_zeros()
+}
+
+// As in 12, 12.5 or -0.5.
+pub spec fn spelled_meters(tenths: Int) -> [u8] {
+  size = if tenths < 0 { -tenths } else { tenths }
+  whole = (if tenths < 0 { "-" } else { "" }) + signed_decimal(size / 10)
+  if size % 10 == 0 { whole } else { whole + "." + signed_decimal(size % 10) }
+}
 
 pub type Team = home | away
 

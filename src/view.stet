@@ -2,11 +2,17 @@
 import ./conditions
 import ./judge { Verdict }
 import ./measure { Mark }
-import ./pitch { meters_text, Player, Point, Position }
+import ./pitch { meters_text, spelled_meters, Player, Point, Position }
 import ./state { Shout, State }
 import ./words { Language }
 
 pub fn board_lines(state: State, language: Language) -> List<Text> {
+  // Whatever the language, these spell out the saved board.
+  claim result.size == 3
+  claim result[0]
+    == "BOARD " + signed_decimal(state.board.number) + " " + spelled_position(state.board.position)
+  claim result[1] == "MARKS" + spelled_marks(measure.survey(state.board.position))
+
   board = state.board
   [
     "BOARD {board.number} {position_text(board.position)}",
@@ -25,6 +31,20 @@ pub fn verdicts_after(state: State, count: Int, language: Language) -> List<Text
 
 // These repeat the position, since the others may have moved on from it, or never had it.
 fn verdict_lines(state: State, shout: Shout, language: Language) -> List<Text> {
+  // They spell out the shout that was kept, and only its label depends on the language.
+  claim result.size == 3
+  claim result[0]
+    == "VERDICT "
+      + signed_decimal(shout.board.number)
+      + " "
+      + shout.learner
+      + (if shout.verdict.is_right { " right " } else { " wrong " })
+      + shout.phrase
+      + " | "
+      + state.label(shout.phrase, language)
+  claim result[1] == "AT " + spelled_position(shout.board.position)
+  claim result[2] == "BECAUSE" + spelled_marks(shout.verdict.marks)
+
   words = "{shout.phrase} | {state.label(shout.phrase, language)}"
   [
     "VERDICT {shout.board.number} {shout.learner} {outcome(shout.verdict)} {words}",
@@ -51,6 +71,8 @@ fn fits_line(state: State, language: Language) -> Text {
 }
 
 fn marks_line(heading: Str, marks: [Mark]) -> Text {
+  claim result == heading + spelled_marks(marks)
+
   var line = "{heading}"
   for mark in marks { line.add(" {mark.player.name}={mark.role.name}") }
 
@@ -58,11 +80,28 @@ fn marks_line(heading: Str, marks: [Mark]) -> Text {
 }
 
 fn position_text(position: Position) -> Text {
+  claim result == spelled_position(position)
+
   players = Player.all.map(player => "{player.name}={point_text(position.at(player))}")
   "ball={point_text(position.ball)} {players.join(" ")}"
 }
 
 fn point_text(point: Point) -> Text { "{meters_text(point.x)},{meters_text(point.y)}" }
+
+// ## How the protocol spells things
+
+spec fn spelled_position(position: Position) -> [u8] {
+  players = Player.all.map(player => spelled_piece(player.name, position.players[Int(player)]))
+  spelled_piece("ball", position.ball) + " " + players.join(" ")
+}
+
+spec fn spelled_piece(name: [u8], point: Point) -> [u8] {
+  name + "=" + spelled_meters(point.x) + "," + spelled_meters(point.y)
+}
+
+spec fn spelled_marks(marks: [Mark]) -> [u8] {
+  marks.flat_map(mark => " " + mark.player.name + "=" + mark.role.name)
+}
 
 // ## Every language's view holds the same positions and marks
 
