@@ -64,6 +64,11 @@ pub data Position { ball: Point, players: [Point; 22] }
 pub fn Position.at(self, player: Player) -> Point { @players[Int(player)] }
 
 pub fn kickoff() -> Position {
+  claim result.ball == Point { x: 0, y: 0 }
+  claim every player: Player {
+    result.at(player).x == 10 * player.start_x and result.at(player).y == 10 * player.start_y
+  }
+
   var players = [Point { x: 0, y: 0 }; 22]
   for player in Player.all {
     players[Int(player)] = Point { x: player.start_x * meter, y: player.start_y * meter }
@@ -73,6 +78,13 @@ pub fn kickoff() -> Position {
 }
 
 pub type Piece = ball | player(Player)
+
+pub spec fn Position.point_of(self, piece: Piece) -> Point {
+  match piece {
+    :ball => @ball
+    :player(player) => @players[Int(player)]
+  }
+}
 
 pub fn Position.place(edit self, piece: Piece, to: Point) {
   match piece {

@@ -3,7 +3,7 @@ import server/saved_state
 import server/store
 import ./conditions { Conditions }
 import ./judge { Verdict }
-import ./pitch { Piece, Point, Position }
+import ./pitch { are_mirrored, Piece, Point, Position }
 import ./refusal { Refusal }
 import ./words { key_of, Language, Name, Phrase }
 
@@ -47,6 +47,18 @@ pub State is saved_state.Stored {
 pub type Rearrangement = move(List<(Piece, Point)>) | mirror | reset
 
 pub fn State.rearrange(edit self, rearrangement: Rearrangement) {
+  // It makes the next board, and leaves the calls, the labels and the shouts alone.
+  claim identical(self, State { ..old self, board: @board })
+  claim @board.number == old @board.number + 1
+  claim match rearrangement {
+    :move(moves) => every piece: Piece {
+      @board.position.point_of(piece)
+        == destination(moves, piece, (old @board).position.point_of(piece))
+    }
+    :mirror => are_mirrored((old @board).position, @board.position)
+    :reset => @board.position == pitch.kickoff()
+  }
+
   var position = copy @board.position
   match rearrangement {
     :move(moves) => for (piece, to) in moves { position.place(piece, to) }
@@ -55,6 +67,12 @@ pub fn State.rearrange(edit self, rearrangement: Rearrangement) {
   }
 
   @publish(position)
+}
+
+// A piece ends where the last of its moves puts it. If it has none, it stays where it was.
+spec fn destination(moves: [(Piece, Point)], piece: Piece, start: Point) -> Point {
+  (moved, to) = moves.last() else return start
+  if moved == piece { to } else { destination(moves[..moves.size - 1], piece, start) }
 }
 
 fn State.publish(edit self, position: Position) {
@@ -70,12 +88,56 @@ pub type Teaching =
 
 // This makes a new board too, since each board lists the calls that fit.
 pub fn State.teach(edit self, teaching: Teaching) {
+  // It moves nobody, and changes only the call that it names.
+  claim @board.number == old @board.number + 1 and @board.position == (old @board).position
+  claim identical(@shouts, old @shouts) and @shout_count == old @shout_count
+  claim if succeeds {
+    match teaching {
+      :define(phrase, conditions) => is_defined(old self, self, phrase, conditions)
+      :label(phrase, language, label) =>
+        is_labeled(old self, self, (key_of(phrase), language), label)
+      :drop(phrase) => is_dropped(old self, self, key_of(phrase))
+    }
+  }
+
+  // It's only refused for a call that doesn't exist, or for lack of room.
+  claim succeeds == match teaching {
+    :define(phrase, _) => (old @calls).has(key_of(phrase)) or (old @calls).size() < 200
+    :label(phrase, language, _) => (old @calls).has(key_of(phrase))
+      and ((old @labels).has((key_of(phrase), language))
+        or (old @labels).count_under(key_of(phrase)) < 100)
+    :drop(phrase) => (old @calls).has(key_of(phrase))
+  }
+
   @publish(@board.position)
   match teaching {
     :define(phrase, conditions) => @define(phrase, conditions)
     :label(phrase, language, label) => @set_label(phrase, language, label)
     :drop(phrase) => @drop(phrase)
   }
+}
+
+spec fn is_defined(before: State, after: State, phrase: Phrase, conditions: Conditions) -> Bool {
+  after.calls.row(key_of(phrase)) is some(call)
+    and call.phrase == phrase
+    and call.conditions == conditions
+    and after.calls.differs_only_at(before.calls, key_of(phrase))
+    and identical(after.labels, before.labels)
+}
+
+spec fn is_labeled(before: State, after: State, key: (Text, Language), label: Phrase) -> Bool {
+  after.labels.row(key)?.phrase == label
+    and after.labels.differs_only_at(before.labels, key)
+    and identical(after.calls, before.calls)
+}
+
+spec fn is_dropped(before: State, after: State, key: Text) -> Bool {
+  after.calls.row(key) is none
+    and after.calls.differs_only_at(before.calls, key)
+    and every label_key: (Text, Language) {
+      after.labels.row(label_key)
+        == if label_key.0 == key { none } else { before.labels.row(label_key) }
+    }
 }
 
 fn State.define(edit self, phrase: Phrase, conditions: Conditions) {
@@ -100,10 +162,21 @@ fn State.set_label(edit self, phrase: Phrase, language: Language, label: Phrase)
 }
 
 fn State.drop(edit self, phrase: Phrase) {
+  claim succeeds == (old @calls).has(key_of(phrase))
+  claim if succeeds { is_dropped(old self, self, key_of(phrase)) }
+
   key = key_of(phrase)
   if not @calls.has(key) { fail Refusal.unknown_call }
   @calls.remove(key)
-  for label_key in @labels.all().under(key).keys() { @labels.remove(label_key) }
+  label_keys = @labels.all().under(key).keys()
+  for done, label_key in label_keys {
+    invariant every other: (Text, Language) {
+      @labels.row(other)
+        == if label_keys[..done].has(other) { none } else { (old @labels).row(other) }
+    }
+
+    @labels.remove(label_key)
+  }
 }
 
 // Returns a call's label in a language, or the club's own words if it has none.
@@ -121,6 +194,9 @@ pub fn State.shout(edit self, learner: Name, seen: Board, phrase: Phrase) -> Ver
     (old @calls).get(key_of(phrase)) is some(known)
       and result == judge.verdict(seen.position, known.conditions)
   }
+
+  // It leaves the board, the calls and the labels alone.
+  claim identical(self, State { ..old self, shouts: @shouts, shout_count: @shout_count })
 
   call = @calls.get(key_of(phrase)) else fail Refusal.unknown_call
   if call.since > seen.number { fail Refusal.call_changed }
