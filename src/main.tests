@@ -135,10 +135,10 @@ test "a move that can't be saved is shown to nobody" {
 // ## Teaching
 
 // Signs the tutor in, and defines two calls. The board is then number 3.
-fn start_lesson() {
-  _ = join("tess")
+fn start_lesson(tutor: Str = "tess") {
+  _ = join(tutor)
   for line in ["TUTOR {token}", "DEFINE man on = pressure", "DEFINE time = no pressure within 8"] {
-    expect send("tess", line)[0] == "OK"
+    expect send(tutor, line)[0] == "OK"
   }
 }
 
@@ -191,6 +191,67 @@ test "whatever fails, a call that was confirmed is kept" {
 
     fits = join("ana")[2]
     expect fits == "FITS back | time" or (fits == "FITS time" and not reply.has("OK"))
+  })
+}
+
+test "whatever fails, a label that was confirmed is kept" {
+  with_server(() => {
+    start_lesson()
+    _ = send("tess", "LABEL es time = tiempo")
+    reply = simulate(() => send("tess", "LABEL es time = solo"))
+
+    fits = join("ana", "es")[2]
+    expect fits == "FITS solo" or (fits == "FITS tiempo" and not reply.has("OK"))
+  })
+}
+
+test "whatever fails, a drop that was confirmed is kept, and a call and its labels go together" {
+  with_server(() => {
+    start_lesson()
+    for line in ["LABEL es time = solo", "LABEL sv time = tid"] { _ = send("tess", line) }
+    reply = simulate(() => send("tess", "DROP time"))
+
+    is_dropped = join("ana", "es")[2] == "FITS"
+    expect is_dropped or not reply.has("OK")
+
+    // Defining it again would show any label that was left behind.
+    start_lesson("tom")
+    expect [join("eva", "es")[2], join("bo", "sv")[2]]
+      == if is_dropped { ["FITS time", "FITS time"] } else { ["FITS solo", "FITS tid"] }
+  })
+}
+
+test "each kind of change to the calls survives a power failure as soon as it's confirmed" {
+  with_server(() => {
+    start_lesson()
+    (line, fits) = each(
+      ("DEFINE back = open behind", "FITS back | time"),
+      ("DEFINE time = pressure", "FITS"),
+      ("LABEL es time = solo", "FITS solo"),
+      ("DROP time", "FITS"),
+    )
+    expect send("tess", line)[0] == "OK"
+    power_loss()
+    start([])
+    expect join("ana", "es")[2] == fits
+  })
+}
+
+test "a change to the calls that's refused or can't be saved is shown to nobody" {
+  with_server(() => {
+    start_lesson()
+    board = join("ana", "es")
+    for line in ["DROP back", "LABEL es back = atrás"] {
+      expect send("tess", line) == ["ERR unknown_call"]
+    }
+
+    set_disk_fault(:full)
+    for line in ["DEFINE time = pressure", "LABEL es time = solo", "DROP time"] {
+      expect send("tess", line) == ["ERR not_saved"]
+    }
+
+    expect receive("ana").is_empty()
+    expect join("eva", "es") == board
   })
 }
 
