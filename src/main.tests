@@ -337,6 +337,24 @@ test "nobody is judged by a definition that's newer than their board" {
   })
 }
 
+test "a call that was dropped, or changed and changed back, is newer than the boards before that" {
+  with_server(() => {
+    start_lesson()
+    expect join("ana")[2] == "FITS time"
+    (change, refusal) = each(("DROP time", "unknown_call"), ("DEFINE time = open", "call_changed"))
+    _ = send("tess", change)
+    expect send("ana", "SHOUT 3 time").last() == "ERR {refusal}"
+
+    _ = send("tess", "DEFINE time = no pressure within 8")
+    expect receive("ana")[2] == "FITS time"
+    for board in [3, 4] {
+      expect send("ana", "SHOUT {board} time") == ["ERR call_changed"]
+    }
+
+    expect send("ana", "SHOUT 5 time")[0] == "OK right"
+  })
+}
+
 test "shouts that race with a drag get their own board's verdict, and all hear them in one order" {
   with_server(() => {
     start_lesson()

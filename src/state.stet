@@ -1,4 +1,6 @@
 // The stored data, and the changes that can be made to it.
+part proofs/state
+
 import server/saved_state
 import server/store
 import ./conditions { Conditions }
@@ -38,7 +40,51 @@ pub const database = saved_state.Database<State>.new()
 pub State is saved_state.Stored {
   fn rules(before: State, after: State, edit tx: saved_state.Tx) {
     is_numbered = after.board.number > before.board.number or after.board == before.board
-    tx.guard_rule("a board's number is never used for another position", is_numbered)
+    kept_numbered =
+      tx.keeps_rule("a board's number is never used for another position", is_numbered)
+    proved require kept_numbered
+
+    is_announced = after.board.number > before.board.number
+      or (after.calls.all_changes(before.calls, (_, _, _) => false)
+        and after.labels.all_changes(before.labels, (_, _, _) => false))
+    kept_announced =
+      tx.keeps_rule("the calls and labels only change with a new board", is_announced)
+    proved require kept_announced
+
+    is_dated = after.calls.all_changes(before.calls, (_, was, now) => match (was, now) {
+      (some(earlier), some(call)) if call.conditions == earlier.conditions =>
+        call.since == earlier.since
+      (_, some(call)) => call.since == after.board.number
+      (_, none) => true
+    })
+
+    kept_dated =
+      tx.keeps_rule("a call dates from the first board that had its conditions", is_dated)
+    proved require kept_dated
+
+    // src/proofs/state.stet ties FITS to the verdicts with these.
+    if not tx.skips_proof {
+      proved require after.follows(before)
+      proved require if before.is_valid() { after.is_valid() }
+    }
+  }
+}
+
+// Each call is kept under its own key, and is no newer than the board.
+pub spec fn State.is_valid(self) -> Bool {
+  every key: Text {
+    if @calls.row(key) is some(call) { key == key_of(call.phrase) and call.since <= @board.number }
+  }
+}
+
+// A call that dates from the earlier state's board, or before it, had the same conditions then.
+pub spec fn State.follows(self, earlier: State) -> Bool {
+  @board.number >= earlier.board.number and every key: Text {
+    if @calls.row(key) is some(call) and call.since <= earlier.board.number {
+      earlier.calls.row(key) is some(was)
+        and was.conditions == call.conditions
+        and was.since == call.since
+    }
   }
 }
 
@@ -121,6 +167,10 @@ spec fn is_defined(before: State, after: State, phrase: Phrase, conditions: Cond
   after.calls.row(key_of(phrase)) is some(call)
     and call.phrase == phrase
     and call.conditions == conditions
+    and call.since == match before.calls.row(key_of(phrase)) {
+      some(was) if was.conditions == conditions => was.since
+      else => after.board.number
+    }
     and after.calls.differs_only_at(before.calls, key_of(phrase))
     and identical(after.labels, before.labels)
 }
@@ -177,6 +227,21 @@ fn State.drop(edit self, phrase: Phrase) {
 
     @labels.remove(label_key)
   }
+}
+
+// Returns the calls that the board lists.
+pub fn State.fitting_calls(self) -> List<Call> {
+  claim every call in result {
+    judge.fits(@board.position, call.conditions) and any key: Text { @calls.row(key) == call }
+  }
+
+  claim every key: Text {
+    if @calls.row(key) is some(call) and judge.fits(@board.position, call.conditions) {
+      result.has(call)
+    }
+  }
+
+  @calls.all().values().filter(call => judge.fits(@board.position, call.conditions))
 }
 
 // Returns a call's label in a language, or the club's own words if it has none.

@@ -23,3 +23,54 @@ test "when a call's labels are full, one can still be changed" {
   state.teach(:drop("time"))
   expect state.label("times", "es") == "solos"
 }
+
+// ## The rules
+// No request breaks one, so only these tests would notice if a rule were weakened.
+
+// Returns whether the rules allow an edit to board 2, which has one call.
+fn is_allowed(make_edit: fn(edit State)) -> Bool {
+  var before = State {}
+  before.teach(definition("time")) catch _ { panic("there's room for a call") }
+  var after = copy before, tx = saved_state.fake_tx("", Moment.epoch())
+  make_edit(edit after)
+  saved_state.run_rules(before, after, edit tx)
+  tx.broken_rule is none
+}
+
+test "a board's number can't be used for another position" {
+  mirrored = pitch.kickoff().mirrored()
+  for number in 1..=3 {
+    expect is_allowed(state => state.board = Frozen.of(Board { number, position: mirrored }))
+      == (number == 3)
+  }
+}
+
+test "the calls and labels can't change without a new board" {
+  expect not is_allowed(state => state.calls.remove("time"))
+  expect not is_allowed(state => state.labels.put(("time", "es"), Label { phrase: "solo" }))
+  expect is_allowed(state => {
+    state.rearrange(:reset)
+    state.calls.remove("time")
+  })
+}
+
+test "a call has to date from the first board that had its conditions" {
+  for (phrase, text, right_since) in [
+    ("time", "open", 2),
+    ("time", "offside", 3),
+    ("new", "open", 3),
+  ] {
+    for since in 1..=4 {
+      call = Call {
+        phrase,
+        conditions: conditions.parse(text) else panic("that's a condition"),
+        since,
+      }
+
+      expect (since == right_since) == is_allowed(state => {
+        state.rearrange(:reset)
+        state.calls.put(phrase, call)
+      })
+    }
+  }
+}

@@ -13,6 +13,10 @@ pub fn board_lines(state: State, language: Language) -> List<Text> {
     == "BOARD " + signed_decimal(state.board.number) + " " + spelled_position(state.board.position)
   claim result[1] == "MARKS" + spelled_marks(measure.survey(state.board.position))
 
+  // FITS has the label of each call that fits, and nothing else.
+  spec labels = state.fitting_calls().map(call => state.label(call.phrase, language))
+  claim result[2] == if labels.size == 0 { "FITS" } else { "FITS " + labels.join(" | ") }
+
   board = state.board
   [
     "BOARD {board.number} {position_text(board.position)}",
@@ -64,9 +68,7 @@ pub fn call_lines(state: State, language: Language) -> List<Text> {
 }
 
 fn fits_line(state: State, language: Language) -> Text {
-  calls = state.calls.all().values()
-  fitting = calls.filter(call => judge.fits(state.board.position, call.conditions))
-  labels = fitting.map(call => state.label(call.phrase, language))
+  labels = state.fitting_calls().map(call => state.label(call.phrase, language))
   if labels.is_empty() { "FITS" } else { "FITS {labels.join(" | ")}" }
 }
 
