@@ -62,7 +62,18 @@ pub State is saved_state.Stored {
       tx.keeps_rule("a call dates from the first board that had its conditions", is_dated)
     proved require kept_dated
 
-    // src/proofs/state.stet ties FITS to the verdicts with these.
+    is_on_record = after.shout_count >= before.shout_count
+      and after.shouts.all_changes(before.shouts, (number, was, now) => match (was, now) {
+        (none, _) => before.shout_count < number <= after.shout_count
+        (_, none) => number <= after.shout_count - 1000
+        else => false
+      })
+
+    kept_on_record =
+      tx.keeps_rule("a verdict stays as it was given until there are 1,000 newer", is_on_record)
+    proved require kept_on_record
+
+    // These carry a proof from one change to the next (src/proofs/state.stet).
     if not tx.skips_proof {
       proved require after.follows(before)
       proved require if before.is_valid() { after.is_valid() }
@@ -70,10 +81,19 @@ pub State is saved_state.Stored {
   }
 }
 
+pub spec fn State.is_valid(self) -> Bool { @has_valid_calls() and @has_latest_shouts() }
+
 // Each call is kept under its own key, and is no newer than the board.
-pub spec fn State.is_valid(self) -> Bool {
+spec fn State.has_valid_calls(self) -> Bool {
   every key: Text {
     if @calls.row(key) is some(call) { key == key_of(call.phrase) and call.since <= @board.number }
+  }
+}
+
+// The last 1,000 shouts are all kept, and no others are.
+spec fn State.has_latest_shouts(self) -> Bool {
+  @shout_count >= 0 and every number: Int {
+    (@shouts.row(number) is not none) == (max(@shout_count - 1000, 0) < number <= @shout_count)
   }
 }
 
@@ -258,6 +278,14 @@ pub fn State.shout(edit self, learner: Name, seen: Board, phrase: Phrase) -> Ver
   claim if succeeds {
     (old @calls).get(key_of(phrase)) is some(known)
       and result == judge.verdict(seen.position, known.conditions)
+  }
+
+  // What's kept for everyone is that same board and verdict, under the next number.
+  claim if succeeds {
+    @shout_count == old @shout_count + 1
+      and @calls.row(key_of(phrase)) is some(known)
+      and @shouts.row(@shout_count)
+        == Shout { learner, phrase: known.phrase, board: seen, verdict: result }
   }
 
   // It leaves the board, the calls and the labels alone.

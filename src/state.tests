@@ -27,10 +27,11 @@ test "when a call's labels are full, one can still be changed" {
 // ## The rules
 // No request breaks one, so only these tests would notice if a rule were weakened.
 
-// Returns whether the rules allow an edit to board 2, which has one call.
+// Returns whether the rules allow an edit to board 2, which has one call and one verdict.
 fn is_allowed(make_edit: fn(edit State)) -> Bool {
   var before = State {}
   before.teach(definition("time")) catch _ { panic("there's room for a call") }
+  shout_time(edit before)
   var after = copy before, tx = saved_state.fake_tx("", Moment.epoch())
   make_edit(edit after)
   saved_state.run_rules(before, after, edit tx)
@@ -73,4 +74,19 @@ test "a call has to date from the first board that had its conditions" {
       })
     }
   }
+}
+
+test "a verdict can't be changed or removed early, or be kept under a number that was used" {
+  expect is_allowed(state => shout_time(edit state))
+  expect not is_allowed(state => state.shouts.remove(1))
+  expect not is_allowed(state => _ = state.shouts.update(1, (edit shout) => shout.learner = "bo"))
+  expect not is_allowed(state => state.shout_count = 0)
+  expect not is_allowed(state => {
+    shout_time(edit state)
+    state.shout_count = 1
+  })
+}
+
+fn shout_time(edit state: State) {
+  _ = state.shout("ana", state.board, "time") catch _ { panic("that's a call") }
 }

@@ -103,6 +103,15 @@ fn Session.run(edit self, command: Request, socket: net.Conn, tutors: config.Tok
     command is :shout(named, _) and (old @screen).find(named) is some(shown) and judged == shown
   }
 
+  // The shouter is told the verdict that was kept for everyone.
+  claim if succeeds and command is :shout(_, words) {
+    any State.shout(_, learner, _, phrase) returned verdict {
+      learner == @name
+        and phrase == words
+        and result == [if verdict.is_right { "OK right" } else { "OK wrong" }]
+    }
+  }
+
   // Only a valid token makes a tutor, and only a tutor teaches.
   claim if @is_tutor and not old @is_tutor { auth_throttle.verify_token_text returned :valid(_) }
   claim if not old @is_tutor { State.teach never called }
