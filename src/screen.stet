@@ -9,12 +9,16 @@ pub type Screen { boards: Deque<Frozen<Board>> = Deque() }
 pub fn Screen.new() -> Screen { Screen {} }
 
 pub fn Screen.show(edit self, board: Frozen<Board>) {
-  // It remembers only boards that were shown, and forgets only the oldest of too many.
-  spec before = (old @boards).into_list()
-  claim @boards.into_list() == before[(if before.size >= 10_000 { 1 } else { 0 })..] + [board]
+  claim @has_added(old self, board)
 
   if @boards.size >= max_boards { @boards.pop_front() }
   @boards.push_back(board)
+}
+
+// It remembers only boards that were shown, and forgets only the oldest of too many.
+pub spec fn Screen.has_added(self, earlier: Screen, board: Frozen<Board>) -> Bool {
+  before = earlier.boards.items()
+  @boards.items() == before[(if before.size >= 10_000 { 1 } else { 0 })..] + [board]
 }
 
 pub fn Screen.latest(self) -> Int? { @boards.last()?.number }

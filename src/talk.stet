@@ -33,6 +33,11 @@ type Session {
 }
 
 pub fn handle_connection(edit connection: listener.Connection, tutors: config.Tokens) {
+  // Nothing else records a board or writes its lines.
+  claim never uses Screen.show except [Session.catch_up]
+  claim never uses view.board_lines except [Session.catch_up]
+  claim never uses Session.catch_up except [Session.next_line]
+
   connection.mark_idle()
   var session = join(connection.read_line(max_line_size)) catch Refusal(reason) {
     return connection.send("ERR {reason.name}\n")
@@ -67,6 +72,17 @@ fn join(line: [u8]) -> Session {
 
 // Keeps the client up to date until it sends a line. One that's slow skips to the latest board.
 fn Session.next_line(edit self, edit connection: listener.Connection) -> List<u8> {
+  // Whatever it records is sent, and nothing else is, before it waits or reads a request.
+  claim before send_lines(_, lines) { last Session.catch_up returned news and lines == news }
+  claim before send_lines(_, _) { Session.catch_up.calls.size == send_lines.calls.size + 1 }
+  claim before listener.Connection.read_line_or(_, _, _, _) {
+    Session.catch_up.calls.size == send_lines.calls.size and send_lines never failed
+  }
+
+  claim if succeeds {
+    Session.catch_up.calls.size == send_lines.calls.size and send_lines never failed
+  }
+
   loop {
     send_lines(edit connection, @catch_up(database.state()))
     connection.flush()
@@ -86,6 +102,17 @@ fn Session.is_behind(self, state: State) -> Bool {
 
 // Returns the lines that the client has yet to be sent.
 fn Session.catch_up(edit self, state: State) -> List<Text> {
+  // A board is recorded exactly when its lines are returned, and no verdict is skipped or repeated.
+  spec verdicts = view.verdicts_after(state, old @shouts_heard, old @language)
+  claim if state.board.number == (old @screen).latest() {
+    result == verdicts and identical(@screen, old @screen)
+  } else {
+    result == verdicts + view.board_lines(state, @language)
+      and @screen.has_added(old @screen, state.board)
+  }
+
+  claim identical(self, Session { ..old self, screen: @screen, shouts_heard: state.shout_count })
+
   var lines = view.verdicts_after(state, @shouts_heard, @language)
   @shouts_heard = state.shout_count
   if state.board.number != @screen.latest() {
@@ -140,6 +167,9 @@ fn Session.run(edit self, command: Request, socket: net.Conn, tutors: config.Tok
 }
 
 fn send_lines(edit connection: listener.Connection, lines: [Text]) {
+  claim before listener.Connection.send(_, bytes) { bytes == lines.join("\n") + "\n" }
+  claim if succeeds and lines.size > 0 { listener.Connection.send returned _ }
+
   if not lines.is_empty() { connection.send("{lines.join("\n")}\n") }
 }
 
