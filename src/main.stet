@@ -11,6 +11,10 @@ import server/saved_state
 import ./state { database }
 import ./talk
 
+// The saved state is only changed by a connection's requests, whose claims are in src/talk.stet.
+claim never uses saved_state.Database.change except [talk.Session.run]
+claim never uses talk.Session.run except [talk.handle_connection]
+
 data Options is cli.Cli {
   listen: net.Address,  // where clients connect
 }

@@ -1,7 +1,7 @@
 // These tests run the real main on a simulated network, disk and clock.
 import tasks
 import server/scenarios {
-  checkpoint, power_loss, send_sigterm, set_disk_fault, start, wait, write_bytes,
+  checkpoint, close, power_loss, send_sigterm, set_disk_fault, start, wait, write_bytes,
 }
 
 with scenarios
@@ -181,6 +181,52 @@ test "only a tutor can change the calls" {
     expect reply.bytes() == "ERR bad_token\n"
     expect reply.is_closed()
     expect send("tess", "CALLS").size == 3
+  })
+}
+
+test "a tutor's rights stay with the connection, and not with the name" {
+  with_server(() => {
+    start_lesson()
+    expect send("other", "JOIN tess en")[0] == "OK"
+    expect send("other", "DROP time") == ["ERR tutor_only"]
+
+    close("tess")
+    _ = join("tess")
+    expect send("tess", "DROP time") == ["ERR tutor_only"]
+  })
+}
+
+// Returns all that a learner and some guessers are sent, in a lesson whose tutor has this token.
+fn heard_by_outsiders(secret: Str) -> List<Text> {
+  send_sigterm()
+  start(["TUTORS=tess:{secret}", "DATA=data/{secret}"])
+  var heard = join("ana")
+  _ = join("tess")
+  for line in ["TUTOR {secret}", "DEFINE time = no pressure", "LABEL en time = alone"] {
+    expect send("tess", line)[0] == "OK"
+  }
+
+  expect send("tess", "SHOUT 3 time")[0] == "OK right"
+
+  for line in [
+    "CALLS", "DROP time", "SHOUT 3 time", "SHOUT 3 back", "SHOUT 9 time", "MIRROR", "HELLO",
+  ] {
+    heard.append(send("ana", line))
+  }
+
+  // These are close to one of the tokens, and not to the other.
+  for guess in [token[..19], "{token}0", token.upper_ascii()] {
+    heard.append(send("{secret} {guess}", "JOIN Bo en\nTUTOR {guess}"))
+  }
+
+  for name in ["ana", "tess"] { close(name) }
+
+  heard
+}
+
+test "nothing that a learner is sent depends on the tutor's token" {
+  with_server(() => {
+    expect heard_by_outsiders(token) == heard_by_outsiders("zyxwvutsrqponmlkjihgfedcba")
   })
 }
 

@@ -7,6 +7,7 @@ import server/auth_throttle
 import server/config
 import server/listener
 import server/rules
+import server/saved_state
 import ./refusal { Refusal }
 import ./request { Request }
 import ./screen { Screen }
@@ -33,6 +34,9 @@ type Session {
 }
 
 pub fn handle_connection(edit connection: listener.Connection, tutors: config.Tokens) {
+  // The calls are only changed once a tutor's token has been accepted on this connection.
+  claim before State.teach(_, _) { auth_throttle.verify_token_text returned :valid(_) }
+
   // Nothing else records a board or writes its lines.
   claim never uses Screen.show except [Session.catch_up]
   claim never uses view.board_lines except [Session.catch_up]
@@ -46,6 +50,8 @@ pub fn handle_connection(edit connection: listener.Connection, tutors: config.To
   connection.send("OK\n")
   connection.idle_timeout = forever  // A learner may only watch. TCP keepalive drops a dead one.
   loop {
+    invariant if session.is_tutor { auth_throttle.verify_token_text returned :valid(_) }
+
     line = session.next_line(edit connection)
     if line.trim().is_empty() { continue }
 
@@ -138,6 +144,25 @@ fn Session.run(edit self, command: Request, socket: net.Conn, tutors: config.Tok
         and result == [if verdict.is_right { "OK right" } else { "OK wrong" }]
     }
   }
+
+  // A request makes just the change that it asks for, and gets OK only once that's been saved.
+  claim before State.rearrange(_, how) { command == :rearrange(how) }
+  claim before State.teach(_, teaching) { command == :teach(teaching) }
+  claim if succeeds and command is :rearrange(_) { State.rearrange returned _ }
+  claim if succeeds and command is :teach(_) { State.teach returned _ }
+  claim if succeeds { saved_state.Database.change never failed }
+
+  // The token that's checked is the one that was sent.
+  claim before auth_throttle.verify_token_text(_, checked, known) {
+    command is :tutor(sent) and checked == sent and identical(known, tutors)
+  }
+
+  // That token isn't saved, sent back or kept in the session.
+  claim if command is :tutor(_) {
+    saved_state.Database.change never called and if succeeds { result == ["OK"] }
+  }
+
+  claim identical(self, Session { ..old self, is_tutor: @is_tutor })
 
   // Only a valid token makes a tutor, and only a tutor teaches.
   claim if @is_tutor and not old @is_tutor { auth_throttle.verify_token_text returned :valid(_) }
