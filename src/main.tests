@@ -1,8 +1,15 @@
 // These tests run the real main on a simulated network, disk and clock.
+import random
 import tasks
 import server/scenarios {
   checkpoint, close, power_loss, send_sigterm, set_disk_fault, start, wait, write_bytes,
 }
+import ./conditions
+import ./drills { scatter }
+import ./judge
+import ./measure { Mark }
+import ./model
+import ./pitch { Player, Point, Position }
 
 with scenarios
 
@@ -433,5 +440,155 @@ test "a client that stops reading delays nobody, and later gets the verdict and 
 
     // It can't have had a board on screen that it skipped.
     expect send("slow", "SHOUT 402 time") == ["ERR unknown_board"]
+  })
+}
+
+// ## A whole lesson, against a model
+
+type Word = back | time | turn  // With only three, steps often name the same call.
+type Tongue = es | ja
+
+table Rule | text: Str {
+  pressed  | "pressure"
+  free     | "no pressure within 8"
+  passing  | "open left and no offside ahead"
+}
+
+type Step = scatter(u64) | mirror | reset | define(Word, Rule) | label(Word, Tongue) | drop(Word)
+
+type Steps = List<Step> where it.size <= 10
+
+// `since` is the first board that had this rule.
+type ModelCall { rule: Rule, since: Int, labels: Map<Tongue, Text> = Map() }
+
+type Lesson {
+  board: Int = 1,
+  position: Position = pitch.kickoff(),
+  calls: Map<Word, ModelCall> = Map(),
+}
+
+// Takes a step in the model. Returns its request, and whether that should be accepted.
+fn Lesson.apply(edit self, step: Step) -> (Text, Bool) {
+  next = @board + 1
+  var line = ""
+  match step {
+    :scatter(seed) => {
+      var rng = random.new(seed)
+      @position = scatter(edit rng)
+      line = "MOVE {pieces(@position).replace("=", " ").replace(",", " ")}"
+    }
+    :mirror => {
+      @position.ball.x = -@position.ball.x
+      for edit point in @position.players { point.x = -point.x }
+
+      line = "MIRROR"
+    }
+    :reset => {
+      @position = pitch.kickoff()
+      line = "RESET"
+    }
+    :define(word, rule) => {
+      edit call = @calls.get_or_insert(word, ModelCall { rule, since: next })
+      if call.rule != rule { (call.rule, call.since) = (rule, next) }
+      line = "DEFINE {word.name} = {rule.text}"
+    }
+    :label(word, tongue) => {
+      line = "LABEL {tongue.name} {word.name} = label {next}"
+      edit call = @calls.get(word) else return (line, false)
+      call.labels[tongue] = "label {next}"
+    }
+    :drop(word) => {
+      line = "DROP {word.name}"
+      if @calls.swap_remove(word) is none { return (line, false) }
+    }
+  }
+
+  @board = next
+  (line, true)
+}
+
+fn Lesson.verdict(self, rule: Rule) -> judge.Verdict {
+  model.verdict(@position, conditions.parse(rule.text) else panic("that's a condition"))
+}
+
+fn Lesson.listed(self) -> List<Word> {
+  Word.all.filter(word => @calls.get(word) is some(call) and @verdict(call.rule).is_right)
+}
+
+fn Lesson.label(self, word: Word, tongue: Tongue) -> Text {
+  @calls[word].labels.get(tongue) else "{word.name}"
+}
+
+fn Lesson.board_lines(self, tongue: Tongue) -> List<Text> {
+  [
+    "BOARD {@board} {pieces(@position)}",
+    "MARKS{roles(model.marks(@position))}",
+    "FITS" + @listed().map(word => " {@label(word, tongue)}").join(" |"),
+  ]
+}
+
+fn pieces(position: Position) -> Text {
+  players = Player.all.map(player => " {player.name}={place(position.players[Int(player)])}")
+  "ball={place(position.ball)}{players.join("")}"
+}
+
+fn place(point: Point) -> Text { "{F64(point.x) / 10.0},{F64(point.y) / 10.0}" }
+
+fn roles(marks: [Mark]) -> Text {
+  marks.map(mark => " {mark.player.name}={mark.role.name}").join("")
+}
+
+// One learner shouts a word for a board that was shown earlier, while the other watches.
+fn expect_verdict(now: Lesson, shown: Lesson, word: Word) {
+  reply = send("es", "SHOUT {shown.board} {word.name}")
+  watched = receive("ja")
+  call = now.calls.get(word) else {
+    expect reply == ["ERR unknown_call"] and watched.is_empty()
+    return
+  }
+
+  if call.since > shown.board {
+    expect reply == ["ERR call_changed"] and watched.is_empty()
+    return
+  }
+
+  outcome = if shown.listed().has(word) { "right" } else { "wrong" }
+  heading = "VERDICT {shown.board} es {outcome} {word.name}"
+  reasons: List<Text> = [
+    "AT {pieces(shown.position)}",
+    "BECAUSE{roles(shown.verdict(call.rule).marks)}",
+  ]
+  expect reply == ["OK {outcome}", "{heading} | {now.label(word, :es)}"] + reasons
+  expect watched == ["{heading} | {now.label(word, :ja)}"] + reasons
+}
+
+test "every line of a lesson matches the model, and each board's FITS agrees with its verdicts" (
+  steps: Steps,
+  seed: u64,
+) {
+  with_server(() => {
+    var lesson = Lesson {}
+    for tongue in Tongue.all {
+      expect join(tongue.name, tongue.name) == lesson.board_lines(tongue)
+    }
+
+    _ = join("tess")
+    expect send("tess", "TUTOR {token}") == ["OK"]
+
+    var shown: List<Lesson> = [lesson]
+    opening: List<Step> = [:define(:time, :free), :define(:turn, :passing), :scatter(seed)]
+    for step in opening + steps {
+      (line, is_accepted) = lesson.apply(step)
+      expect send("tess", line)[0] == if is_accepted { "OK" } else { "ERR unknown_call" }
+      for tongue in Tongue.all {
+        expect receive(tongue.name) == if is_accepted { lesson.board_lines(tongue) } else { [] }
+      }
+
+      if is_accepted { shown.push(lesson) }
+    }
+
+    for board in shown {
+      for word in Word.all { expect_verdict(lesson, board, word) }
+    }
   })
 }
