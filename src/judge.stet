@@ -26,6 +26,13 @@ pub fn fits(position: Position, conditions: [Condition]) -> Bool {
 pub fn verdict(position: Position, conditions: [Condition]) -> Verdict {
   claim result.is_right == fits(position, conditions)
 
+  // It points out the carrier first, and gives nobody a role that isn't true of him.
+  claim match measure.carrier(position) {
+    some(holder) => result.marks.first() == Mark { player: holder, role: :carrier }
+      and every mark in result.marks { measure.is_true_of(position, holder, mark) }
+    none => not result.is_right and result.marks.is_empty()
+  }
+
   carrier = measure.carrier(position) else return Verdict { is_right: false, marks: [] }
   is_right = fits(position, conditions)
   reasons = conditions.flat_map(condition => reasons_from(position, carrier, condition, is_right))
@@ -39,6 +46,8 @@ fn reasons_from(
   condition: Condition,
   is_right: Bool,
 ) -> List<Mark> {
+  claim every mark in result { measure.is_true_of(position, carrier, mark) }
+
   if holds(position, carrier, condition) != is_right { return [] }
   Player.all.flat_map(
     player => measure.mark(player, part_played(position, carrier, condition, player))
@@ -46,6 +55,8 @@ fn reasons_from(
 }
 
 fn without_repeats(marks: [Mark]) -> List<Mark> {
+  claim every mark in result { marks.has(mark) }
+
   var unique = List<Mark>()
   for mark in marks { unique.push_unique(mark) }
 
@@ -101,6 +112,8 @@ fn lies(direction: Direction, team: Team, from: Point, to: Point) -> Bool {
 
 // Points out the players who meet the condition. If none does, it shows why not.
 fn part_played(position: Position, carrier: Player, condition: Condition, player: Player) -> Role? {
+  claim if result is some(role) { measure.is_true_of(position, carrier, Mark { player, role }) }
+
   if is_zone_empty(position, carrier, condition) {
     return if is_nearest(position, carrier, condition, player) { :distant } else { none }
   }

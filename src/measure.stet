@@ -162,6 +162,28 @@ pub type Role =
 // A player that the board points out, and why.
 pub data Mark { player: Player, role: Role }
 
+// What a role says of a player, whichever call it explains.
+pub spec fn is_true_of(position: Position, holder: Player, mark: Mark) -> Bool {
+  player = mark.player
+  is_opponent = player.team != holder.team
+  is_teammate = not is_opponent and player != holder
+  match mark.role {
+    :carrier => player == holder
+    :pressing => is_opponent
+    :open => is_teammate and is_open(position, player)
+    :offside => is_teammate and is_offside(position, player)
+    :onside => is_teammate and not is_offside(position, player)
+    :covered => is_teammate and not is_offside(position, player) and not is_open(position, player)
+    :blocking => is_opponent and any receiver: Player {
+      receiver != holder
+        and not is_offside(position, receiver)
+        and blocks(position, player, receiver)
+    }
+    :offside_line => holds_offside_line(position, holder.team, player)
+    :distant => player != holder
+  }
+}
+
 // Returns what every board shows. It's empty if the ball is loose.
 pub fn survey(position: Position) -> List<Mark> {
   holder = carrier(position) else return []
