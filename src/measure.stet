@@ -26,10 +26,6 @@ pub fn depth(team: Team, point: Point) -> Int {
 pub fn carrier(position: Position) -> Player? {
   claim every player: Player { (result == player) == is_on_the_ball(position, player) }
 
-  prove every player: Player {
-    has_ball(position, player) == is_on_the_ball(position, player)
-  }
-
   Player.all.filter(player => has_ball(position, player)).first()
 }
 

@@ -31,6 +31,8 @@ pub proof fn mirror_keeps_verdict(
     }
 
     spec is_right = fits(position, conditions)
+
+    // The outcome is the same, so the same conditions are asked for their reasons.
     prove fits(mirror, swapped) == is_right
     prove every i in 0..conditions.size {
       reasons_from(position, carrier, conditions[i], is_right)

@@ -1,20 +1,9 @@
 // Mirroring the pitch changes no measurement.
 part of measure
 
-proof fn mirror_keeps_gap(a: Position, b: Position, player: Player) {
-  require are_mirrored(a, b)
-  claim distance_squared(a.at(player), a.ball) == distance_squared(b.at(player), b.ball)
-}
-
 proof fn mirror_keeps_has_ball(a: Position, b: Position, player: Player) {
   require are_mirrored(a, b)
   claim has_ball(a, player) == has_ball(b, player)
-
-  prove every other: Player {
-    distance_squared(a.at(other), a.ball) == distance_squared(b.at(other), b.ball)
-  } by {
-    mirror_keeps_gap(a, b, other)
-  }
 }
 
 pub proof fn mirror_keeps_carrier(a: Position, b: Position) {
@@ -24,8 +13,6 @@ pub proof fn mirror_keeps_carrier(a: Position, b: Position) {
   prove every player: Player { has_ball(a, player) == has_ball(b, player) } by {
     mirror_keeps_has_ball(a, b, player)
   }
-
-  filter_same(Player.all, player => has_ball(a, player), player => has_ball(b, player))
 }
 
 pub proof fn mirror_keeps_offside(a: Position, b: Position, team: Team, player: Player) {
@@ -36,6 +23,8 @@ pub proof fn mirror_keeps_offside(a: Position, b: Position, team: Team, player: 
   // These counts are all that offside asks of the other players, so they keep the search short.
   mirror_keeps_defenders(a, b, player.team, depth(player.team, a.at(player)))
   mirror_keeps_defenders(a, b, team, depth(team, a.at(player)))
+
+  // The offside line also depends on how many are strictly behind him.
   mirror_keeps_defenders(a, b, team, depth(team, a.at(player)) + 1)
 }
 
