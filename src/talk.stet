@@ -78,7 +78,7 @@ fn join(line: [u8]) -> Session {
 
 // Keeps the client up to date until it sends a line. One that's slow skips to the latest board.
 fn Session.next_line(edit self, edit connection: listener.Connection) -> List<u8> {
-  // Whatever it records is sent, and nothing else is, before it waits or reads a request.
+  // The lines of each catching up are sent once, before the next and before a request is read.
   claim before send_lines(_, lines) { last Session.catch_up returned news and lines == news }
   claim before send_lines(_, _) { Session.catch_up.calls.size == send_lines.calls.size + 1 }
   claim before listener.Connection.read_line_or(_, _, _, _) {

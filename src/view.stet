@@ -28,27 +28,31 @@ pub fn board_lines(state: State, language: Language) -> List<Text> {
 // Returns the verdicts that came after the first `count`, which the client has had.
 pub fn verdicts_after(state: State, count: Int, language: Language) -> List<Text> {
   // It has the lines of each later shout that's kept, in order, after a count of any that aren't.
-  spec later =
-    state.shouts.entries().filter(((number, _)) => number > count).map(((_, shout)) => shout)
+  spec later = shouts_after(state, count)
   spec lost = state.shout_count - count - later.size
   claim result
     == (if lost > 0 { ["MISSED " + signed_decimal(lost)] } else { [] })
       + later.flat_map(shout => verdict_lines(state, shout, language))
 
-  rows = state.shouts.all().after(count).to_list()
-  spec kept = state.shouts.entries().filter(((number, _)) => number > count)
-  prove every row in rows { row.0 > count and state.shouts.row(row.0) == row.1 }
-  prove every row in rows { kept.has(row) }
-  prove every row in kept { rows.has(row) }
-  prove state.shouts.entries().strictly_sorted((a, b) => a.0 < b.0)
-  prove kept.strictly_sorted((a, b) => a.0 < b.0)
-  prove rows.strictly_sorted((a, b) => a.0 < b.0)
-  proof same_members_sorted(rows, kept, (a, b) => a.0 < b.0)
-  shouts = rows.map(((_, shout)) => shout)
-  prove identical(shouts, later)
+  shouts = shouts_after(state, count)
   missed = state.shout_count - count - shouts.size
   lines = shouts.flat_map(shout => verdict_lines(state, shout, language))
   if missed > 0 { ["MISSED {missed}"] + lines } else { lines }
+}
+
+fn shouts_after(state: State, count: Int) -> List<Shout> {
+  spec kept = state.shouts.entries().filter(((number, _)) => number > count)
+  claim result == kept.map(((_, shout)) => shout)
+
+  rows = state.shouts.all().after(count).to_list()
+
+  // Both lists have the same rows, in the order of their numbers.
+  prove identical(rows, kept) by {
+    prove every row in rows { row.0 > count and state.shouts.row(row.0) == row.1 }
+    same_members_sorted(rows, kept, (a, b) => a.0 < b.0)
+  }
+
+  rows.map(((_, shout)) => shout)
 }
 
 // These repeat the position, since the others may have moved on from it, or never had it.
