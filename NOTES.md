@@ -3,6 +3,7 @@
 ## Open questions about the spec
 - **Does a learner see which calls fit before answering?** The spec has the fitting calls "labeled in each learner's own language", and has learners "answer in the club's language". So the board shows the meanings, and the exercise is to shout the club's words for one.
 - **What if the tutor changes a call while a learner is answering?** The spec fixes the position that's judged, but not the definition. The answer is refused, so that nobody is marked wrong by a rule that wasn't in force on their screen.
+- **May two calls have the same label?** Nothing refuses it, since one language may have one word for two of the club's calls. But if only one of them fits, a learner who sees that label and shouts the other is judged wrong. The same goes for a label that's another call's phrase. For now it's up to the tutor to avoid that.
 - **What are pressure and an open lane?** The spec gives no distances. README.md has the ones chosen. The tutor can set the range of pressure for each call, but not the width of a lane.
 - **Who may join?** Anyone who can reach the port, under any name. Only the tutor has a secret.
 
@@ -16,16 +17,16 @@
 
 ## Other rules that a user would notice
 - A phrase matches whatever its case, spacing and punctuation. Accents count.
-- A shout that isn't one of the club's phrases gets `unknown_call`, and nobody else hears of it.
+- A shout that isn't one of the club's phrases gets `unknown_call`, even if its board listed a call that's since been dropped, and nobody else hears of it.
 - A call with no label in your language is shown in the club's words.
 - You can shout for any of the last 10,000 boards that your connection was sent, and for no other. So after reconnecting, use the new board.
-- A shout gets `call_changed` if the call's conditions are newer than its board. Defining the same conditions again doesn't make them new.
+- A shout gets `call_changed` if the call's conditions are newer than its board. Defining the same conditions again doesn't make them new, unless the call was dropped or had others in between.
 - While the ball is loose, every call is wrong and no player is pointed out.
 - A right verdict points out the players behind all of its conditions, and a wrong one only those behind the conditions that failed. If nobody is in a condition's direction at all, it points out nobody but the carrier.
 - A slow client skips to the latest board. A newcomer gets no earlier verdicts.
 - If two people move the same piece, the later move wins. All 22 players are always on the pitch, and may share a spot.
 - Names aren't unique or checked, so two learners can have the same one.
-- Labels outlast a new definition of their call.
+- Labels outlast a new definition of their call. A verdict has the call's latest label, which may not be the one on its board.
 - A bad first line or a wrong token closes the connection. After the first line, blank lines are ignored.
 - A client has a minute to join, and a minute to finish a line that it has begun. Otherwise it may stay silent.
 - The limits are 200 calls, 8 conditions and 100 labels for each, and in bytes, 1,024 for a line, 120 for a phrase, 64 for a name and 35 for a language. A name has no spaces, and no name or phrase has `|`, `=` or a control character.

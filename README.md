@@ -68,14 +68,23 @@ A call fits when someone has the ball and all of its conditions hold. They're jo
 - **`left`, `right`, `ahead` and `behind`** are quarter circles around the carrier, as he faces the goal that he's attacking. A diagonal belongs to both of its quarters. **`across`** is the other side of the pitch's long center line, and at least 20 m sideways.
 
 ## What's proved and what's tested
-Proved, for every position:
-- Mirroring the pitch, and swapping `left` and `right` in a call, changes neither its verdict nor the players that the verdict points out. It doesn't change the board's marks either.
-- A shout is judged against the board whose number it gives, from those that its connection has recorded as sent. That the record matches what was sent is only tested, and so is noticing that a call has changed since that board.
-- For any one board or verdict, the lines of positions and roles are the same in every language. That they spell out the right positions is only tested.
-- A verdict is right exactly when the call fits. Listing those calls in `FITS` is only tested.
-- Nobody is offside in his own half, level with or behind the ball, or with two opponents level with him or nearer their goal line. That everyone else is offside is only tested.
-- A connection's requests change the calls only after the library has accepted its token.
+Proved, for every position and every saved state:
+- **Mirroring** the pitch, and swapping `left` and `right` in a call, changes neither its verdict nor the players that the verdict points out. It doesn't change the board's marks either.
+- **Every language gets the same positions.** `BOARD` spells out the saved board's number and all 23 pieces, and `AT` those of the board that was judged. `MARKS` and `BECAUSE` spell out the roles that were worked out. None of the four depends on the language.
+- **A shout is judged against the board that it names,** from those recorded for its connection. A board is recorded exactly when its lines are made, and those are handed to the connection before another request is read.
+- **Everyone's verdict is the shouter's.** The outcome in the reply, its board and its players are saved together, and stay as they are until there are 1,000 newer verdicts. Each time that a client is brought up to date, it gets the lines of every saved verdict since the last time, in order, and a count of any that are gone. That it's brought up to date promptly, and that the lines arrive, is only tested.
+- **`FITS` agrees with the verdicts.** It has the label of each call that fits, and of no other. A shout for that board is then right if its call was listed and wrong if it wasn't, whatever has been moved, defined or dropped since. It's refused in place of that just when the call doesn't exist, or its conditions are newer than the board. This is proved for one change, and to carry on from each to the next, starting from an empty data folder. Finding a call by its words, and its label by a language, is only tested.
+- **The ball and offside** are exactly as "Defining a call" says, for both teams.
+- **A verdict points out the carrier first, and gives nobody a false role.** For example, a `covered` player is an onside teammate whose lane is blocked, and a `blocking` one can cut out a pass to an onside teammate. Of `pressing` it's only proved that he's an opponent, and of `distant` that he isn't the carrier. Measuring a lane, finding the offside line and choosing whom to point out are only tested.
+- **A request changes just what it names.** `MOVE` puts each piece where its last move says and leaves the rest, `MIRROR` flips every piece, and `RESET` gives the kickoff. None of them touches the calls or the labels, and `SHOUT` touches neither those nor the board. `DEFINE`, `LABEL` and `DROP` move nobody and change only their own call or label, and a drop takes the call's labels with it. The saved state only refuses one of these for a call that doesn't exist, or at the limits on calls and labels. Each change gets `OK` only after the store has accepted it. Reading a request from its line is only tested.
+- **Only a tutor changes the calls.** That happens only after the library has accepted a token that was sent on the same connection. Handling `TUTOR` saves nothing, and doesn't keep the token or send it back.
+- **A board's number is never used for another position,** or for other calls or labels. That's also checked on every change, as are the date of a call's conditions and that a saved verdict isn't altered.
 
-Checked on every change: a board's number is never used for another position.
+The proofs take the libraries' word for the store, the token check and the sockets.
 
-The rest is only tested. That includes the geometry, which is compared with plain models, the choice of players to point out, parsing, that everyone gets each board and verdict, and that a confirmed change survives a crash. test/run.py runs the built server with 200 calls and 100 learners at once.
+The rest is only tested:
+- Pressure, lanes, directions, `MARKS` and the players of right and wrong verdicts are compared with a plain model, src/model.tests, for both teams and for calls of several conditions.
+- Generated lessons run on the whole server, and each line that two learners get is compared with a model, including a shout of every call for every board.
+- A confirmed `DEFINE`, `LABEL` or `DROP` survives crashes, power failures and a failing disk, and a `MOVE` survives a power failure. A refused request changes nothing.
+- In a sample lesson, what a learner is sent is the same whatever the tutor's token is.
+- test/run.py runs the built server with 200 calls and 100 learners at once.
