@@ -324,6 +324,20 @@ test "each language gets its own labels, and the same positions" {
   })
 }
 
+test "a learner who names a region gets its label, or else the language's" {
+  with_server(() => {
+    start_lesson()
+    _ = send("tess", "LABEL pt time = tem tempo!")
+    expect join("ana", "pt-BR")[2] == "FITS tem tempo!"
+    expect send("ana", "SHOUT 4 time")[1] == "VERDICT 4 ana right time | tem tempo!"
+    expect send("ana", "CALLS")[1] == "CALL time = no pressure within 8 | tem tempo!"
+
+    _ = send("tess", "LABEL pt-br time = tá livre!")
+    expect receive("ana")[2] == "FITS tá livre!"
+    expect join("rui", "pt-pt")[2] == "FITS tem tempo!"
+  })
+}
+
 test "labels outlast a new definition, but not a drop" {
   with_server(() => {
     start_lesson()
