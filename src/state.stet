@@ -7,7 +7,7 @@ import ./conditions { Conditions }
 import ./judge { Verdict }
 import ./pitch { are_mirrored, Piece, Point, Position }
 import ./refusal { Refusal }
-import ./words { key_of, Language, Name, Phrase }
+import ./words { covers, key_of, Language, Name, Phrase }
 
 const max_calls = 200
 const max_labels_per_call = 100
@@ -266,7 +266,30 @@ pub fn State.fitting_calls(self) -> List<Call> {
 
 // Returns a call's label in a language, or the club's own words if it has none.
 pub fn State.label(self, phrase: Phrase, language: Language) -> Text {
+  // It's the label whose tag is closest to the learner's. Only if he can read none of them does he
+  // get the club's words, which give the answer away.
+  claim if @is_labeled_for(key_of(phrase), language) {
+    any tag: Language {
+      @labels.row((key_of(phrase), tag))?.phrase == result
+        and @is_closest(key_of(phrase), tag, language)
+    }
+  } else {
+    result == phrase
+  }
+
   @labels.get((key_of(phrase), language))?.phrase else phrase
+}
+
+spec fn State.is_labeled_for(self, key: Text, language: Language) -> Bool {
+  any tag: Language {
+    covers(tag, language) and @labels.row((key, tag)) is not none
+  }
+}
+
+spec fn State.is_closest(self, key: Text, tag: Language, language: Language) -> Bool {
+  covers(tag, language) and every other: Language {
+    if covers(other, language) and other.size > tag.size { @labels.row((key, other)) is none }
+  }
 }
 
 // ## Shouts

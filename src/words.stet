@@ -11,6 +11,11 @@ pub type Name = Text where is_name(it)
 // A tag such as `es` or `pt-br`.
 pub type Language = Text where is_language(it)
 
+// A tag covers itself and its varieties. So `fi` covers `fi-se`, but not `fil`.
+pub spec fn covers(tag: Language, language: Language) -> Bool {
+  language.starts_with(tag) and (language.size == tag.size or language[tag.size] == '-')
+}
+
 // The words of a call, in any language.
 pub type Phrase = Text where is_phrase(it)
 
