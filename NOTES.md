@@ -18,7 +18,7 @@
 ## Other rules that a user would notice
 - A phrase matches whatever its case, spacing and punctuation. Accents count.
 - A shout that isn't one of the club's phrases gets `unknown_call`, even if its board listed a call that's since been dropped, and nobody else hears of it.
-- A call with no label in your language is shown in the club's words.
+- You get the label whose tag is closest to yours: `zh-hant-tw` tries that, then `zh-hant`, then `zh`. If there's none, the call is shown in the club's words. A `pt-br` label isn't shown to `pt` or `pt-pt`.
 - You can shout for any of the last 10,000 boards that your connection was sent, and for no other. So after reconnecting, use the new board.
 - A shout gets `call_changed` if the call's conditions are newer than its board. Defining the same conditions again doesn't make them new, unless the call was dropped or had others in between.
 - While the ball is loose, every call is wrong and no player is pointed out.

@@ -44,7 +44,7 @@ Both sides send lines of UTF-8. Each request gets one `OK` or `ERR reason`, in o
 | `CALLS` | Sends `CALL phrase = conditions \| label` for each call, and then `OK` |
 | `TUTOR token` | Allows the three requests below |
 | `DEFINE phrase = conditions` | Adds or replaces a call. The phrase is in the club's language |
-| `LABEL language phrase = label` | Gives a call its label in a language |
+| `LABEL language phrase = label` | Gives a call its label in a language. One for `pt` also serves `pt-br`, unless that has its own |
 | `DROP phrase` | Removes a call and its labels |
 
 The server also sends these, between replies:
@@ -73,7 +73,8 @@ Proved, for every position and every saved state:
 - **Every language gets the same positions.** `BOARD` spells out the saved board's number and all 23 pieces, and `AT` those of the board that was judged. `MARKS` and `BECAUSE` spell out the roles that were worked out. None of the four depends on the language.
 - **A shout is judged against the board that it names,** from those recorded for its connection. A board is recorded exactly when its lines are made, and those are handed to the connection before another request is read.
 - **Everyone's verdict is the shouter's.** The outcome in the reply, its board and its players are saved together, and stay as they are until there are 1,000 newer verdicts. Each time that a client is brought up to date, it gets the lines of every saved verdict since the last time, in order, and a count of any that are gone. That it's brought up to date promptly, and that the lines arrive, is only tested.
-- **`FITS` agrees with the verdicts.** It has the label of each call that fits, and of no other. A shout for that board is then right if its call was listed and wrong if it wasn't, whatever has been moved, defined or dropped since. It's refused in place of that just when the call doesn't exist, or its conditions are newer than the board. This is proved for one change, and to carry on from each to the next, starting from an empty data folder. Finding a call by its words, and its label by a language, is only tested.
+- **`FITS` agrees with the verdicts.** It has the label of each call that fits, and of no other. A shout for that board is then right if its call was listed and wrong if it wasn't, whatever has been moved, defined or dropped since. It's refused in place of that just when the call doesn't exist, or its conditions are newer than the board. This is proved for one change, and to carry on from each to the next, starting from an empty data folder. Finding a call by its words is only tested.
+- **A learner gets the label closest to his language,** and the club's words only if the call has none for it.
 - **The ball and offside** are exactly as "Defining a call" says, for both teams.
 - **A verdict points out the carrier first, and gives nobody a false role.** For example, a `covered` player is an onside teammate whose lane is blocked, and a `blocking` one can cut out a pass to an onside teammate. Of `pressing` it's only proved that he's an opponent, and of `distant` that he isn't the carrier. Measuring a lane, finding the offside line and choosing whom to point out are only tested.
 - **A request changes just what it names.** `MOVE` puts each piece where its last move says and leaves the rest, `MIRROR` flips every piece, and `RESET` gives the kickoff. None of them touches the calls or the labels, and `SHOUT` touches neither those nor the board. `DEFINE`, `LABEL` and `DROP` move nobody and change only their own call or label, and a drop takes the call's labels with it. The saved state only refuses one of these for a call that doesn't exist, or at the limits on calls and labels. Each change gets `OK` only after the store has accepted it. Reading a request from its line is only tested.

@@ -277,7 +277,17 @@ pub fn State.label(self, phrase: Phrase, language: Language) -> Text {
     result == phrase
   }
 
-  @labels.get((key_of(phrase), language))?.phrase else phrase
+  key = key_of(phrase)
+  for size in reverse 1..=language.size {
+    invariant every tag: Language {
+      if covers(tag, language) and tag.size > size { @labels.row((key, tag)) is none }
+    }
+
+    if size < language.size and language[size] != '-' { continue }
+    if @labels.get((key, language[..size])) is some(label) { return label.phrase }
+  }
+
+  phrase
 }
 
 spec fn State.is_labeled_for(self, key: Text, language: Language) -> Bool {

@@ -24,6 +24,16 @@ test "when a call's labels are full, one can still be changed" {
   expect state.label("times", "es") == "solos"
 }
 
+test "a tag covers its varieties, and no language that only begins with the same letters" {
+  var state = State {}
+  state.teach(definition("time"))
+  for tag in ["fi", "pt-br", "zh", "zh-hant"] { state.teach(:label("time", tag, "in {tag}")) }
+
+  expect state.label("time", "zh-hant-tw") == "in zh-hant"
+  expect state.label("time", "zh-hans-cn") == "in zh"
+  expect state.label("time", each("fil", "f", "pt", "pt-pt", "-", "x-fi")) == "time"
+}
+
 // ## The rules
 // No request breaks one, so only these tests would notice if a rule were weakened.
 
