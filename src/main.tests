@@ -372,6 +372,20 @@ test "everyone sees a verdict, its position and the players who decided it" {
   })
 }
 
+test "the right words are heard with Turkish capitals, or with characters that can't be seen" {
+  with_server(() => {
+    start_lesson()
+    (defined, shouted) = each(
+      ("İleri!", "ileri"),
+      ("yalnız", "YALNIZ"),
+      ("turn", "turn\u{203c}\u{fe0f}"),  // This is how a phone types a double exclamation mark.
+      ("می\u{200c}آید", "می آید"),       // Persian's half space
+    )
+    _ = send("tess", "DEFINE {defined} = no pressure")
+    expect send("tess", "SHOUT 4 {shouted}")[0] == "OK right"
+  })
+}
+
 test "a shout is judged against the board that was on screen, and not the latest" {
   with_server(() => {
     start_lesson()
