@@ -1,0 +1,75 @@
+import random
+
+// Letters that no two languages would confuse. Each row has the ways to type one of them.
+const alphabet: List<List<Text>> = [
+  ["a", "A"],
+  ["á", "Á", "a\u{301}", "A\u{301}"],
+  // English pairs i with I. Turkish pairs i with İ, and ı with I.
+  ["i", "I", "İ", "I\u{307}", "ı"],
+  ["î", "Î", "i\u{302}"],
+  ["z", "Z"],
+  ["ż", "Ż", "z\u{307}"],
+  ["ss", "SS", "ß", "ẞ"],
+  ["σ", "ς", "Σ"],
+  ["й", "Й", "и\u{306}"],
+  ["ی"],
+  ["ブ", "フ\u{3099}"],
+  ["1"],
+]
+
+// What may come between letters: spacing, punctuation, symbols and characters that can't be seen.
+const fillers: List<Text> = [
+  "",
+  " ",
+  "\u{a0}",
+  "\u{3000}",
+  "-",
+  "¡",
+  "’",
+  "。",
+  "\u{203c}\u{fe0f}",
+  "\u{ad}",
+  "\u{200b}",
+  "\u{200c}",
+  "\u{2060}",
+  "\u{feff}",
+  "\u{1f3c3}\u{200d}\u{2642}\u{fe0f}",
+]
+
+fn pick(edit rng: random.Rng, choices: [Text]) -> Text { choices[rng.below(choices.size)] }
+
+fn draw_letters(edit rng: random.Rng) -> List<Int> {
+  List.filled_by(1 + rng.below(4), _ => rng.below(alphabet.size))
+}
+
+fn draw_spelling(edit rng: random.Rng, letters: [Int]) -> Text {
+  var typed = pick(edit rng, fillers)
+  for letter in letters {
+    typed.add(pick(edit rng, alphabet[letter]) + pick(edit rng, fillers))
+  }
+
+  typed
+}
+
+test "two phrases are the same call exactly when they have the same letters" (seed: u64) {
+  var rng = random.new(seed)
+  for _ in 0..20 {
+    letters = draw_letters(edit rng)
+    var others = copy letters
+    if rng.below(2) == 0 { others[rng.below(others.size)] = rng.below(alphabet.size) }
+    one = draw_spelling(edit rng, letters)
+    another = draw_spelling(edit rng, others)
+    expect (key_of(one) == key_of(another)) == (letters == others)
+  }
+}
+
+test "no character's case matters, and no invisible one counts" {
+  for code in 0..=0x10ffff {
+    c = Char.of(u32(code)) else continue
+    if unicode.is_default_ignorable(c) { expect key_of("a{c}b") == key_of("ab") }
+    if unicode.is_upper(c) or unicode.is_lower(c) {
+      expect key_of(unicode.upper("{c}")) == key_of("{c}")
+      expect key_of(unicode.lower("{c}")) == key_of("{c}")
+    }
+  }
+}
