@@ -16,7 +16,8 @@
 6. Only the tutor can change the calls, and a change that was confirmed is never lost.
 
 ## Other rules that a user would notice
-- A phrase matches whatever its case, spacing and punctuation. Accents count.
+- A phrase matches whatever its case, spacing, punctuation, symbols and invisible characters. So `DEFINE time?` replaces `Time!`, and a call can't be only emoji. Accents count, but the dot of an i doesn't, since Turkish and English pair the capitals differently.
+- The server won't start on a data folder in which two calls match each other, as an early build's `İleri` and `ileri` may. It changes nothing, so `DROP` one with the build that saved them.
 - A shout that isn't one of the club's phrases gets `unknown_call`, even if its board listed a call that's since been dropped, and nobody else hears of it.
 - You get the label whose tag is closest to yours: `zh-hant-tw` tries that, then `zh-hant`, then `zh`. If there's none, the call is shown in the club's words. A `pt-br` label isn't shown to `pt` or `pt-pt`.
 - You can shout for any of the last 10,000 boards that your connection was sent, and for no other. So after reconnecting, use the new board.
@@ -29,4 +30,4 @@
 - Labels outlast a new definition of their call. A verdict has the call's latest label, which may not be the one on its board.
 - A bad first line or a wrong token closes the connection. After the first line, blank lines are ignored.
 - A client has a minute to join, and a minute to finish a line that it has begun. Otherwise it may stay silent.
-- The limits are 200 calls, 8 conditions and 100 labels for each, and in bytes, 1,024 for a line, 120 for a phrase, 64 for a name and 35 for a language. A name has no spaces, and no name or phrase has `|`, `=` or a control character.
+- The limits are 200 calls, 8 conditions and 100 labels for each, and in bytes, 1,024 for a line, 120 for a phrase, 64 for a name and 35 for a language. A name has no spaces, and no name or phrase has `|`, `=`, a control character or a mark that changes the direction of text.

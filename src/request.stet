@@ -4,7 +4,7 @@ import ./conditions
 import ./pitch { parse_meters, Piece, Player, Point }
 import ./refusal { Refusal }
 import ./state { Rearrangement, Teaching }
-import ./words { Language, Name, Phrase }
+import ./words { key_of, Language, Name, Phrase }
 
 pub type Request =
   | join(Name, Language)
@@ -67,6 +67,7 @@ fn parse_shout(arguments: Str) -> Request? {
 
 fn parse_define(arguments: Str) -> Request? {
   (phrase, definition) = arguments.cut('=')
+  if key_of(phrase) == "" { return none }  // An emoji may be a label, but a call needs words.
   :teach(:define(try parse_phrase(phrase), try conditions.parse(try definition)))
 }
 

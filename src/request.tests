@@ -19,6 +19,12 @@ test "a move has to name a piece and a point on the pitch" {
   expect parse("MOVE {arguments}") fails Refusal.bad_arguments
 }
 
+test "a call needs words, since all calls without any would be the same one" {
+  arrow = "\u{27a1}\u{fe0f}"
+  expect parse("DEFINE {each("?!", "\u{200b}", arrow)} = open") fails Refusal.bad_arguments
+  expect parse("LABEL es right = {arrow}") == :teach(:label("right", "es", arrow))
+}
+
 test "no line causes a panic" (arguments: List<u8>) {
   verb = each(
     "",

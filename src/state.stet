@@ -31,7 +31,15 @@ pub type State {
   pub readonly shout_count: Int = 0,
 }
 
-pub State is store.Tables
+pub State is store.Tables {
+  calls as store.key_version(2, by: upgrade_call_key)
+  labels as store.key_version(2, by: upgrade_label_key)
+}
+
+// The first version's keys weren't loosened.
+fn upgrade_call_key(key: Text) -> Text? { words.loosened(key) }
+
+fn upgrade_label_key(key: (Text, Language)) -> (Text, Language)? { (words.loosened(key.0), key.1) }
 
 pub fn State.new() -> State { State {} }
 

@@ -34,6 +34,18 @@ test "a tag covers its varieties, and no language that only begins with the same
   expect state.label("time", each("fil", "f", "pt", "pt-pt", "-", "x-fi")) == "time"
 }
 
+test "a call and its labels are found under the keys that the first version saved" {
+  (phrase, saved_key) = each(
+    ("Man on!", "manon"),
+    ("¡Atrás!", "atrás"),
+    ("İleri!", "i\u{307}leri"),
+    ("yalnız", "yalnız"),
+    ("turn\u{203c}\u{fe0f}", "turn\u{fe0f}"),
+  )
+  expect upgrade_call_key(saved_key) == key_of(phrase)
+  expect upgrade_label_key((saved_key, "es")) == (key_of(phrase), "es")
+}
+
 // ## The rules
 // No request breaks one, so only these tests would notice if a rule were weakened.
 

@@ -19,18 +19,32 @@ pub spec fn covers(tag: Language, language: Language) -> Bool {
 // The words of a call, in any language.
 pub type Phrase = Text where is_phrase(it)
 
-// Two phrases are the same call if they differ only in case, spacing and punctuation.
-pub fn key_of(phrase: Str) -> Text {
+// Two phrases are the same call if they differ only in case, spacing, punctuation, symbols and
+// characters that can't be seen. Keys are saved, so changing this needs a new version of them.
+pub fn key_of(phrase: Str) -> Text { loosened(unicode.name_key(letters_of(phrase))) }
+
+fn letters_of(phrase: Str) -> Text {
   var letters = ""
   for c in phrase.chars {
     if not is_blank(c) and not unicode.is_punctuation_or_symbol(c) { letters.push_char(c) }
   }
 
-  unicode.name_key(letters)
+  letters
+}
+
+// Drops what name_key tells apart and a learner can't: invisible characters, and the dot of an i.
+// Turkish pairs i with İ and ı with I, while English pairs i with I, so all four have to be one.
+pub fn loosened(name_key: Str) -> Text {
+  var visible = ""
+  for c in name_key.chars {
+    if not unicode.is_default_ignorable(c) { visible.push_char(c) }
+  }
+
+  unicode.nfc(unicode.nfd(visible).replace("ı", "i").replace("i\u{307}", "i"))
 }
 
 fn is_phrase(text: Str) -> Bool {
-  text.size <= max_phrase_size and text.char_list().all(is_safe_to_show) and key_of(text) != ""
+  text.size <= max_phrase_size and text.char_list().all(is_safe_to_show) and letters_of(text) != ""
 }
 
 fn is_name(text: Str) -> Bool {
