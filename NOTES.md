@@ -24,10 +24,10 @@
 - A shout gets `call_changed` if the call's conditions are newer than its board. Defining the same conditions again doesn't make them new, unless the call was dropped or had others in between.
 - While the ball is loose, every call is wrong and no player is pointed out.
 - A right verdict points out the players behind all of its conditions, and a wrong one only those behind the conditions that failed. If nobody is in a condition's direction at all, it points out nobody but the carrier.
-- A slow client skips to the latest board. A newcomer gets no earlier verdicts.
+- A slow client skips to the latest board, and is disconnected if its buffers are full and it reads nothing for a minute. A newcomer gets no earlier verdicts.
 - If two people move the same piece, the later move wins. All 22 players are always on the pitch, and may share a spot.
 - Names aren't unique or checked, so two learners can have the same one.
 - Labels outlast a new definition of their call. A verdict has the call's latest label, which may not be the one on its board.
 - A bad first line or a wrong token closes the connection. After the first line, blank lines are ignored.
-- A client has a minute to join, and a minute to finish a line that it has begun. Otherwise it may stay silent.
+- A client has a minute to join, and a minute to finish a line that it has begun. Otherwise it may stay silent. A last line with no line ending isn't run, and gets no reply.
 - The limits are 200 calls, 8 conditions and 100 labels for each, and in bytes, 1,024 for a line, 120 for a phrase, 64 for a name and 35 for a language. A name has no spaces, and no name or phrase has `|`, `=`, a control character or a mark that changes the direction of text.

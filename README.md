@@ -12,7 +12,7 @@ TUTORS lists each tutor's `name:token`, with commas between them. The board and 
 
 Once it's listening, load the sample lesson, which teaches seven English calls to speakers of Spanish, Portuguese and French:
 
-    (echo JOIN Tess en; echo TUTOR $TOKEN; cat lessons/english.txt) | nc -N 127.0.0.1 7400
+    (echo JOIN Tess en; echo TUTOR $TOKEN; cat lessons/english.txt; echo) | nc -N 127.0.0.1 7400
 
 Then join with `nc 127.0.0.1 7400`. Here `>` marks what you type, and `…` shortens a line.
 

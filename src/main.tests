@@ -176,6 +176,16 @@ test "defining a call again replaces it" {
   })
 }
 
+test "a line is only run once it has ended, since part of a definition may be another one" {
+  with_server(() => {
+    start_lesson()
+    expect exchange("tess", "DEFINE time = no pressure within 2").is_empty()
+    close("tess")
+    _ = join("ana")
+    expect send("ana", "CALLS")[1] == "CALL time = no pressure within 8 | time"
+  })
+}
+
 test "only a tutor can change the calls" {
   with_server(() => {
     start_lesson()
