@@ -8,12 +8,15 @@ import tasks
 import server/config
 import server/listener
 import server/saved_state
-import ./state { database }
+import ./state { database, State }
 import ./talk
 
 // The saved state is only changed by a connection's requests, whose claims are in src/talk.stet.
 claim never uses saved_state.Database.change except [talk.Session.run]
 claim never uses talk.Session.run except [talk.handle_connection]
+
+// The calls and labels only change with a new board, and only these two make one.
+claim never uses State.publish except [State.rearrange, State.teach]
 
 data Options is cli.Cli {
   listen: net.Address,  // where clients connect
