@@ -21,15 +21,13 @@ pub type Phrase = Text where is_phrase(it)
 
 // Two phrases are the same call if they differ only in case, spacing, punctuation, symbols and
 // characters that can't be seen. Keys are saved, so changing this needs a new version of them.
-pub fn key_of(phrase: Str) -> Text { loosened(unicode.name_key(letters_of(phrase))) }
-
-fn letters_of(phrase: Str) -> Text {
+pub fn key_of(phrase: Str) -> Text {
   var letters = ""
   for c in phrase.chars {
     if not is_blank(c) and not unicode.is_punctuation_or_symbol(c) { letters.push_char(c) }
   }
 
-  letters
+  loosened(unicode.name_key(letters))
 }
 
 // Drops what name_key tells apart and a learner can't: invisible characters, and the dot of an i.
@@ -43,8 +41,12 @@ pub fn loosened(name_key: Str) -> Text {
   unicode.nfc(unicode.nfd(visible).replace("ı", "i").replace("i\u{307}", "i"))
 }
 
+// It needs words, unless it has an invisible character, as an emoji that's used as a label may.
 fn is_phrase(text: Str) -> Bool {
-  text.size <= max_phrase_size and text.char_list().all(is_safe_to_show) and letters_of(text) != ""
+  chars = text.char_list()
+  text.size <= max_phrase_size
+    and chars.all(is_safe_to_show)
+    and (key_of(text) != "" or chars.any(unicode.is_default_ignorable))
 }
 
 fn is_name(text: Str) -> Bool {

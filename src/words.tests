@@ -73,3 +73,11 @@ test "no character's case matters, and no invisible one counts" {
     }
   }
 }
+
+test "any character but a space, punctuation or a symbol makes a phrase, as saved ones rely on" {
+  for code in 0..=0x10ffff {
+    c = Char.of(u32(code)) else continue
+    if not is_safe_to_show(c) { continue }
+    expect is_phrase("{c}") == not (is_blank(c) or unicode.is_punctuation_or_symbol(c))
+  }
+}
