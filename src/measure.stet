@@ -182,15 +182,24 @@ pub spec fn is_true_of(position: Position, holder: Player, mark: Mark) -> Bool {
 
 // Returns what every board shows. It's empty if the ball is loose.
 pub fn survey(position: Position) -> List<Mark> {
+  // It gives nobody a role that isn't true of him.
+  claim every shown in result {
+    carrier(position) is some(holder) and is_true_of(position, holder, shown)
+  }
+
   holder = carrier(position) else return []
   Player.all.flat_map(player => mark(player, role_of(position, holder, player)))
 }
 
 pub fn mark(player: Player, role: Role?) -> List<Mark> {
+  claim every shown in result { shown.player == player and role == shown.role }
+
   [Mark { player, role: role else return [] }]
 }
 
 fn role_of(position: Position, holder: Player, player: Player) -> Role? {
+  claim if result is some(role) { is_true_of(position, holder, Mark { player, role }) }
+
   if player == holder { return :carrier }
   if player.team != holder.team {
     is_near = is_within(position.at(holder), position.at(player), pressure_range)
