@@ -5,7 +5,8 @@
 - **What if the tutor changes a call while a learner is answering?** The spec fixes the position that's judged, but not the definition. The answer is refused, so that nobody is marked wrong by a rule that wasn't in force on their screen.
 - **May two calls have the same label?** Nothing refuses it, since one language may have one word for two of the club's calls. But if only one of them fits, a learner who sees that label and shouts the other is judged wrong. The same goes for a label that's another call's phrase. For now it's up to the tutor to avoid that.
 - **What are pressure and an open lane?** The spec gives no distances. README.md has the ones chosen. The tutor can set the range of pressure for each call, but not the width of a lane.
-- **Who may join?** Anyone who can reach the port, under any name. Only the tutor has a secret.
+- **Who may join?** Anyone who can reach the port, under any name. Only the tutor has a secret. So a stranger can reset the pitch, or shout a wrong call under a learner's name.
+- **Does one region's label serve another?** A `pt` label serves `pt-br`, but a `pt-br` label isn't shown to `pt` or `pt-pt`, who see the club's words. The alternative is to show any variety's label, which for `zh-hans` and `zh-hant` is in another script.
 
 ## What must always hold
 1. My call is judged against the position that I had on screen, whatever has been dragged since.
@@ -19,7 +20,7 @@
 - A phrase matches whatever its case, spacing, punctuation, symbols and invisible characters. So `DEFINE time?` replaces `Time!`, and a call can't be only emoji. Accents count, but the dot of an i doesn't, since Turkish and English pair the capitals differently.
 - The server won't start on a data folder in which two calls match each other, as an early build's `İleri` and `ileri` may. It changes nothing, so `DROP` one with the build that saved them.
 - A shout that isn't one of the club's phrases gets `unknown_call`, even if its board listed a call that's since been dropped, and nobody else hears of it.
-- You get the label whose tag is closest to yours: `zh-hant-tw` tries that, then `zh-hant`, then `zh`. If there's none, the call is shown in the club's words. A `pt-br` label isn't shown to `pt` or `pt-pt`.
+- You get the label whose tag is closest to yours: `zh-hant-tw` tries that, then `zh-hant`, then `zh`. If there's none, the call is shown in the club's words.
 - You can shout for any of the last 10,000 boards that your connection was sent, and for no other. So after reconnecting, use the new board.
 - A shout gets `call_changed` if the call's conditions are newer than its board. Defining the same conditions again doesn't make them new, unless the call was dropped or had others in between.
 - While the ball is loose, every call is wrong and no player is pointed out.

@@ -73,19 +73,20 @@ Proved, for every position and every saved state:
 - **Every language gets the same positions.** `BOARD` spells out the saved board's number and all 23 pieces, and `AT` those of the board that was judged. `MARKS` and `BECAUSE` spell out the roles that were worked out. None of the four depends on the language.
 - **A shout is judged against the board that it names,** from those recorded for its connection. A board is recorded exactly when its lines are made, and those are handed to the connection before another request is read.
 - **Everyone's verdict is the shouter's.** The outcome in the reply, its board and its players are saved together, and stay as they are until there are 1,000 newer verdicts. Each time that a client is brought up to date, it gets the lines of every saved verdict since the last time, in order, and a count of any that are gone. That it's brought up to date promptly, and that the lines arrive, is only tested.
-- **`FITS` agrees with the verdicts.** It has the label of each call that fits, and of no other. A shout for that board is then right if its call was listed and wrong if it wasn't, whatever has been moved, defined or dropped since. It's refused in place of that just when the call doesn't exist, or its conditions are newer than the board. This is proved for one change, and to carry on from each to the next, starting from an empty data folder. Finding a call by its words is only tested.
+- **`FITS` agrees with the verdicts.** It has the label of each call that fits, and of no other. A shout for that board is then right if its call was listed and wrong if it wasn't, whatever has been moved, defined or dropped since. Once its board has been found, the saved state refuses it just when the call doesn't exist, or its conditions are newer than the board. This is proved for one change, and to carry on from each to the next, starting from an empty data folder. Finding a call by its words is only tested.
 - **A learner gets the label closest to his language,** and the club's words only if the call has none for it.
-- **The ball and offside** are exactly as "Defining a call" says, for both teams.
-- **A verdict points out the carrier first, and gives nobody a false role.** For example, a `covered` player is an onside teammate whose lane is blocked, and a `blocking` one can cut out a pass to an onside teammate. Of `pressing` it's only proved that he's an opponent, and of `distant` that he isn't the carrier. Measuring a lane, finding the offside line and choosing whom to point out are only tested.
-- **A request changes just what it names.** `MOVE` puts each piece where its last move says and leaves the rest, `MIRROR` flips every piece, and `RESET` gives the kickoff. None of them touches the calls or the labels, and `SHOUT` touches neither those nor the board. `DEFINE`, `LABEL` and `DROP` move nobody and change only their own call or label, and a drop takes the call's labels with it. The saved state only refuses one of these for a call that doesn't exist, or at the limits on calls and labels. Each change gets `OK` only after the store has accepted it. Reading a request from its line is only tested.
+- **Who has the ball, and who is offside,** are exactly as "Defining a call" says, for both teams. Whether a call fits, even one about offside, is only tested.
+- **A verdict points out the carrier first, and neither it nor `MARKS` gives anyone a false role.** For example, a `covered` player is an onside teammate whose lane is blocked, and a `blocking` one can cut out a pass to an onside teammate. Of `pressing` it's only proved that he's an opponent, and of `distant` that he isn't the carrier. Measuring a lane, finding the offside line and choosing whom to point out are only tested.
+- **A request changes just what it names.** `MOVE` puts each piece where its last move says and leaves the rest, `MIRROR` flips every piece, and `RESET` gives the kickoff. None of them touches the calls or the labels, and `SHOUT` touches neither those nor the board. `DEFINE`, `LABEL` and `DROP` move nobody and change only their own call or label, and a drop takes the call's labels with it. The saved state only refuses one of these for a call that doesn't exist, or at the limits on calls and labels. A request only counts as a success once the store has accepted its change.
 - **Only a tutor changes the calls.** That happens only after the library has accepted a token that was sent on the same connection. Handling `TUTOR` saves nothing, and doesn't keep the token or send it back.
 - **A board's number is never used for another position,** or for other calls or labels. That's also checked on every change, as are the date of a call's conditions and that a saved verdict isn't altered.
 
-The proofs take the libraries' word for the store, the token check and the sockets.
+For every request, these are only tested: reading it from its line, passing a valid one on to the saved state, turning a failure into `ERR`, and sending the reply. The proofs take the libraries' word for the store, the token check and the sockets.
 
 The rest is only tested:
 - Pressure, lanes, directions, `MARKS` and the players of right and wrong verdicts are compared with a plain model, src/model.tests, for both teams and for calls of several conditions.
 - Generated lessons run on the whole server, and each line that two learners get is compared with a model, including a shout of every call for every board.
+- Phrases match in any case, spacing and punctuation, in several alphabets, and differ if their letters do.
 - A confirmed `DEFINE`, `LABEL` or `DROP` survives crashes, power failures and a failing disk, and a `MOVE` survives a power failure. A refused request changes nothing.
 - In a sample lesson, what a learner is sent is the same whatever the tutor's token is.
 - test/run.py runs the built server with 200 calls and 100 learners at once.
