@@ -318,6 +318,14 @@ test "a change to the calls that's refused or can't be saved is shown to nobody"
   })
 }
 
+test "a change whose sync fails isn't confirmed" {
+  with_server(() => {
+    start_lesson()
+    set_disk_fault(:error)
+    expect send("tess", "DROP time") == ["ERR maybe_saved"]
+  })
+}
+
 // ## Languages
 
 test "each language gets its own labels, and the same positions" {
