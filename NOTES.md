@@ -1,12 +1,7 @@
 # Notes
 
 ## Open questions about the spec
-- **Does a learner see which calls fit before answering?** The spec has the fitting calls "labeled in each learner's own language", and has learners "answer in the club's language". So the board shows the meanings, and the exercise is to shout the club's words for one.
-- **What if the tutor changes a call while a learner is answering?** The spec fixes the position that's judged, but not the definition. The answer is refused, so that nobody is marked wrong by a rule that wasn't in force on their screen.
-- **May two calls have the same label?** Nothing refuses it, since one language may have one word for two of the club's calls. But if only one of them fits, a learner who sees that label and shouts the other is judged wrong. The same goes for a label that's another call's phrase. For now it's up to the tutor to avoid that.
-- **What are pressure and an open lane?** The spec gives no distances. README.md has the ones chosen. The tutor can set the range of pressure for each call, but not the width of a lane.
-- **Who may join?** Anyone who can reach the port, under any name. Only the tutor has a secret. So a stranger can reset the pitch, or shout a wrong call under a learner's name.
-- **Does one region's label serve another?** A `pt` label serves `pt-br`, but a `pt-br` label isn't shown to `pt` or `pt-pt`, who see the club's words. The alternative is to show any variety's label, which for `zh-hans` and `zh-hant` is in another script.
+None.
 
 ## What must always hold
 1. My call is judged against the position that I had on screen, whatever has been dragged since.
@@ -15,19 +10,23 @@
 4. A call that my board says fits is judged right, and any other is judged wrong.
 5. Everyone sees each verdict, and the players that made the call right or wrong.
 6. Only the tutor can change the calls, and a change that was confirmed is never lost.
+7. If a call has a label in any variety of my language, I'm shown one, and never another language's. A label for my own tag, or a shortening of it, always comes first.
 
 ## Other rules that a user would notice
+- The board shows the meanings that fit before a learner answers. The exercise is to shout the club's words for one.
 - A phrase matches whatever its case, spacing, punctuation, symbols and invisible characters. So `DEFINE time?` replaces `Time!`, and a call can't be only emoji. Accents count, but the dot of an i doesn't, since Turkish and English pair the capitals differently.
 - The server won't start on a data folder in which two calls match each other, as an early build's `İleri` and `ileri` may. It changes nothing, so `DROP` one with the build that saved them.
 - A shout that isn't one of the club's phrases gets `unknown_call`, even if its board listed a call that's since been dropped, and nobody else hears of it.
-- You get the label whose tag is closest to yours: `zh-hant-tw` tries that, then `zh-hant`, then `zh`. If there's none, the call is shown in the club's words.
+- You get the label whose tag is closest to yours: `zh-hant-tw` tries that, then `zh-hant`, then `zh`. If there's none, you get another variety's, even in another script: of the tags with the same first part as yours, the one that shares the most leading parts, and after a tie the first in ASCII order. Parts only match whole, so `den` isn't a variety of `de`. Failing that, the call is shown in the club's words.
 - You can shout for any of the last 10,000 boards that your connection was sent, and for no other. So after reconnecting, use the new board.
 - A shout gets `call_changed` if the call's conditions are newer than its board. Defining the same conditions again doesn't make them new, unless the call was dropped or had others in between.
+- The distances are 2 m for having the ball, 5 m for pressure unless the call gives a range, and 1.5 m for blocking a lane.
 - While the ball is loose, every call is wrong and no player is pointed out.
 - A right verdict points out the players behind all of its conditions, and a wrong one only those behind the conditions that failed. If nobody is in a condition's direction at all, it points out nobody but the carrier.
 - A slow client skips to the latest board, and is disconnected if its buffers are full and it reads nothing for a minute. A newcomer gets no earlier verdicts.
 - If two people move the same piece, the later move wins. All 22 players are always on the pitch, and may share a spot.
-- Names aren't unique or checked, so two learners can have the same one.
+- Anyone who can reach the port may join, under any name. Names aren't unique or checked, so two learners can have the same one.
+- Two calls may share a label, since one word may translate both. Each is judged by its own conditions.
 - Labels outlast a new definition of their call. A verdict has the call's latest label, which may not be the one on its board.
 - A bad first line or a wrong token closes the connection. After the first line, blank lines are ignored.
 - A client has a minute to join, and a minute to finish a line that it has begun. Otherwise it may stay silent. A last line with no line ending isn't run, and gets no reply.

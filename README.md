@@ -67,6 +67,8 @@ A call fits when someone has the ball and all of its conditions hold. They're jo
 - **`offside`** asks for a teammate who's past the halfway line, the ball and the second-last opponent. Level is onside.
 - **`left`, `right`, `ahead` and `behind`** are quarter circles around the carrier, as he faces the goal that he's attacking. A diagonal belongs to both of its quarters. **`across`** is the other side of the pitch's long center line, and at least 20 m sideways.
 
+Two calls may share a label, since one word may translate both. But **a shared label doesn't tell a learner which call fits.** Each is judged by its own conditions, so he can see the label in `FITS`, shout the other call, and be marked wrong.
+
 ## What's proved and what's tested
 Proved, for every position and every saved state:
 - **Mirroring** the pitch, and swapping `left` and `right` in a call, changes neither its verdict nor the players that the verdict points out. It doesn't change the board's marks either.
