@@ -489,6 +489,68 @@ test "a client that stops reading delays nobody, and later gets the verdict and 
   })
 }
 
+// ## Full and half width
+
+const sample_lesson: [u8] = embed "../lessons/english.txt"
+
+fn teach(line: Str) { expect send("tess", line).has("OK") }
+
+// Loads the sample lesson, and has Ken join. The board is then number 29.
+fn start_sample_lesson() {
+  _ = join("tess")
+  teach("TUTOR {token}")
+  for line in sample_lesson.utf8_lossy().lines() { teach(line) }
+
+  _ = join("Ken", "ja")
+}
+
+test "a shout in full-width letters is heard, and its accents still count" {
+  with_server(() => {
+    start_sample_lesson()
+    _ = join("Ana", "es")
+    expect send("Ken", "SHOUT 29 ＴＩＭＥ！")[0] == "OK right"
+    expect receive("Ana")[0] == "VERDICT 29 Ken right time | ¡solo!"
+    expect send("Ken", "SHOUT 29 ｍａｎ\u{3000}ｏｎ")[0] == "OK wrong"
+    expect send("Ken", "SHOUT 29 ｔíｍｅ") == ["ERR unknown_call"]
+  })
+}
+
+test "half-width katakana names a call, but not without its voicing marks or as hiragana" {
+  with_server(() => {
+    start_sample_lesson()
+    teach("DEFINE バック = no pressure")
+    expect send("Ken", "SHOUT 30 ﾊﾞｯｸ").has("OK right")
+    for phrase in ["ﾊｯｸ", "ばっく"] {
+      expect send("Ken", "SHOUT 30 {phrase}") == ["ERR unknown_call"]
+    }
+
+    teach("DROP ﾊﾞｯｸ")
+    expect send("Ken", "SHOUT 30 バック").last() == "ERR unknown_call"
+  })
+}
+
+test "defining a call at another width replaces it, and it's shown as it was typed" {
+  with_server(() => {
+    start_sample_lesson()
+    teach("DEFINE 1-2 = no pressure")
+    teach("DEFINE １－２ = pressure")
+    calls = send("Ken", "CALLS").filter(line => line.starts_with("CALL "))
+    expect calls.size == 8 and calls.has("CALL １－２ = pressure | １－２")
+    expect send("Ken", "SHOUT 31 1-2")[0] == "OK wrong"
+
+    teach("DROP 1-2")
+    expect send("Ken", "CALLS").count(line => line.starts_with("CALL ")) == 7
+  })
+}
+
+test "a label finds its call at another width, and is shown as it was typed" {
+  with_server(() => {
+    start_sample_lesson()
+    teach("LABEL ja ｔｉｍｅ = ﾌﾘｰ｜ＯＫ")
+    expect receive("Ken")[2] == "FITS on your left | ﾌﾘｰ｜ＯＫ"
+  })
+}
+
 // ## A whole lesson, against a model
 
 type Word = back | time | turn  // With only three, steps often name the same call.
