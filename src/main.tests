@@ -551,6 +551,37 @@ test "a label finds its call at another width, and is shown as it was typed" {
   })
 }
 
+// Each is a letter's shortest spelling, and then the one at its other width.
+const widths: List<(Text, Text)> = [
+  ("a", "ａ"),
+  ("7", "７"),
+  ("ク", "ｸ"),
+  ("バ", "ﾊﾞ"),
+  ("ㅋ", "ﾻ"),
+]
+
+test "a call of any size up to the limit is shouted, labeled and dropped at any width" (seed: u64) {
+  var rng = random.new(seed), defined = "", typed = ""
+  size = if rng.below(2) == 0 { 120 } else { 1 + rng.below(120) }
+  while defined.size < size {
+    (shortest, other) = widths[rng.below(widths.size)]
+    if defined.size + shortest.size > size { continue }
+    defined.add(shortest)
+    typed.add(if rng.below(4) == 0 { shortest } else { other })
+  }
+
+  with_server(() => {
+    _ = join("tess")
+    for line in ["TUTOR {token}", "DEFINE {defined} = no pressure", "LABEL en {typed} = free"] {
+      teach(line)
+    }
+
+    expect send("tess", "SHOUT 3 {typed}")[..2]
+      == ["OK right", "VERDICT 3 tess right {defined} | free"]
+    expect send("tess", "DROP {typed}").last() == "FITS"
+  })
+}
+
 // ## A whole lesson, against a model
 
 type Word = back | time | turn  // With only three, steps often name the same call.

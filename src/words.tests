@@ -2,19 +2,28 @@ import random
 
 // Letters that no two languages would confuse. Each row has the ways to type one of them.
 const alphabet: List<List<Text>> = [
-  ["a", "A"],
-  ["á", "Á", "a\u{301}", "A\u{301}"],
+  ["a", "A", "ａ", "Ａ"],
+  ["á", "Á", "a\u{301}", "A\u{301}", "ａ\u{301}"],
   // English pairs i with I. Turkish pairs i with İ, and ı with I.
-  ["i", "I", "İ", "I\u{307}", "ı"],
-  ["î", "Î", "i\u{302}"],
-  ["z", "Z"],
-  ["ż", "Ż", "z\u{307}"],
-  ["ss", "SS", "ß", "ẞ"],
+  ["i", "I", "İ", "I\u{307}", "ı", "ｉ", "Ｉ", "Ｉ\u{307}"],
+  ["î", "Î", "i\u{302}", "ｉ\u{302}"],
+  ["z", "Z", "ｚ"],
+  ["ż", "Ż", "z\u{307}", "Ｚ\u{307}"],
+  ["ss", "SS", "ß", "ẞ", "ｓＳ"],
   ["σ", "ς", "Σ"],
   ["й", "Й", "и\u{306}"],
   ["ی"],
-  ["ブ", "フ\u{3099}"],
-  ["1"],
+  ["ブ", "フ\u{3099}", "ﾌﾞ", "フﾞ", "ﾌ\u{3099}"],
+  ["プ", "ﾌﾟ"],
+  ["フ", "ﾌ"],
+  ["ぶ", "ふﾞ"],
+  ["ー", "ｰ"],
+  ["ㄱ", "ﾡ"],
+  ["ㅏ", "ￂ"],
+  ["1", "１"],
+  // These differ from 1 in more than width.
+  ["¹"],
+  ["①"],
 ]
 
 // What may come between letters: spacing, punctuation, symbols and characters that can't be seen.
@@ -27,6 +36,10 @@ const fillers: List<Text> = [
   "¡",
   "’",
   "。",
+  "｡",
+  "！",
+  "｜",
+  "＝",
   "\u{203c}\u{fe0f}",
   "\u{ad}",
   "\u{200b}",
@@ -80,4 +93,28 @@ test "any character but a space, punctuation or a symbol makes a phrase, as save
     if not is_safe_to_show(c) { continue }
     expect is_phrase("{c}") == not (is_blank(c) or unicode.is_punctuation_or_symbol(c))
   }
+}
+
+// Unicode's <wide> and <narrow> letters and digits, beside what UnicodeData.txt pairs them with.
+const width_pairs: List<(Text, Text)> = [
+  ("０１２３４５６７８９", "0123456789"),
+  ("ＡＢＣＤＥＦＧＨＩＪＫＬＭＮＯＰＱＲＳＴＵＶＷＸＹＺ", "ABCDEFGHIJKLMNOPQRSTUVWXYZ"),
+  ("ａｂｃｄｅｆｇｈｉｊｋｌｍｎｏｐｑｒｓｔｕｖｗｘｙｚ", "abcdefghijklmnopqrstuvwxyz"),
+  ("ｦｧｨｩｪｫｬｭｮｯｰｱｲｳｴｵｶｷｸｹｺｻｼｽｾｿﾀﾁ", "ヲァィゥェォャュョッーアイウエオカキクケコサシスセソタチ"),
+  ("ﾂﾃﾄﾅﾆﾇﾈﾉﾊﾋﾌﾍﾎﾏﾐﾑﾒﾓﾔﾕﾖﾗﾘﾙﾚﾛﾜﾝ", "ツテトナニヌネノハヒフヘホマミムメモヤユヨラリルレロワン"),
+  ("ﾞﾟ", "\u{3099}\u{309a}"),
+  ("ﾡﾢﾣﾤﾥﾦﾧﾨﾩﾪﾫﾬﾭﾮﾯﾰ", "ㄱㄲㄳㄴㄵㄶㄷㄸㄹㄺㄻㄼㄽㄾㄿㅀ"),
+  ("ﾱﾲﾳﾴﾵﾶﾷﾸﾹﾺﾻﾼﾽﾾ", "ㅁㅂㅃㅄㅅㅆㅇㅈㅉㅊㅋㅌㅍㅎ"),
+  ("ￂￃￄￅￆￇￊￋￌￍￎￏￒￓￔￕￖￗￚￛￜ", "ㅏㅐㅑㅒㅓㅔㅕㅖㅗㅘㅙㅚㅛㅜㅝㅞㅟㅠㅡㅢㅣ"),
+]
+
+test "no letter's or digit's width matters" {
+  for (others, usual) in width_pairs {
+    for i, c in others.char_list() { expect key_of("{c}") == key_of("{usual.char_list()[i]}") }
+  }
+}
+
+test "what differs in more than width is still another call" {
+  (one, another) = each(("ㄱㅏ", "가"), ("ﾡￂ", "가"), ("ª", "a"), ("Ⅳ", "iv"), ("½", "12"))
+  expect key_of(one) != key_of(another)
 }
