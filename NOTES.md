@@ -1,7 +1,7 @@
 # Notes
 
 ## Open questions about the spec
-None.
+- **Should the free-standing voicing marks `゛` and `゜` count?** Unicode has them as symbols, so they're ignored: `ハ゛ック` finds `ハック`, while `ﾊﾞｯｸ` finds `バック`. Saved keys don't have them, so counting them would need the keys to be rebuilt from the phrases.
 
 ## What must always hold
 1. My call is judged against the position that I had on screen, whatever has been dragged since.
@@ -11,11 +11,12 @@ None.
 5. Everyone sees each verdict, and the players that made the call right or wrong.
 6. Only the tutor can change the calls, and a change that was confirmed is never lost.
 7. If a call has a label in any variety of my language, I'm shown one, and never another language's. A label for my own tag, or a shortening of it, always comes first.
+8. The width at which I type a call never changes its verdict.
 
 ## Other rules that a user would notice
 - The board shows the meanings that fit before a learner answers. The exercise is to shout the club's words for one.
-- A phrase matches whatever its case, spacing, punctuation, symbols and invisible characters. So `DEFINE time?` replaces `Time!`, and a call can't be only emoji. Accents count, but the dot of an i doesn't, since Turkish and English pair the capitals differently.
-- The server won't start on a data folder in which two calls match each other, as an early build's `İleri` and `ileri` may. It changes nothing, so `DROP` one with the build that saved them.
+- A phrase matches whatever its case, width, spacing, punctuation, symbols and invisible characters. So `DEFINE time?` replaces `Time!`, and a call can't be only emoji. Accents count, but the dot of an i doesn't, since Turkish and English pair the capitals differently. Japanese voicing marks count too, hiragana differs from katakana, and `²` and `②` aren't `2`. Phrases and labels are shown just as the tutor typed them.
+- The server won't start on a data folder in which two calls match each other, as an early build's `İleri` and `ileri` may, or its `ｔｉｍｅ` and `time`. It changes nothing, so `DROP` one with the build that saved them.
 - A shout that isn't one of the club's phrases gets `unknown_call`, even if its board listed a call that's since been dropped, and nobody else hears of it.
 - You get the label whose tag is closest to yours: `zh-hant-tw` tries that, then `zh-hant`, then `zh`. If there's none, you get another variety's, even in another script: of the tags with the same first part as yours, the one that shares the most leading parts, and after a tie the first in ASCII order. Parts only match whole, so `den` isn't a variety of `de`. Failing that, the call is shown in the club's words.
 - You can shout for any of the last 10,000 boards that your connection was sent, and for no other. So after reconnecting, use the new board.
@@ -30,4 +31,4 @@ None.
 - Labels outlast a new definition of their call. A verdict has the call's latest label, which may not be the one on its board.
 - A bad first line or a wrong token closes the connection. After the first line, blank lines are ignored.
 - A client has a minute to join, and a minute to finish a line that it has begun. Otherwise it may stay silent. A last line with no line ending isn't run, and gets no reply.
-- The limits are 200 calls, 8 conditions and 100 labels for each, and in bytes, 1,024 for a line, 120 for a phrase, 64 for a name and 35 for a language. A name has no spaces, and no name or phrase has `|`, `=`, a control character or a mark that changes the direction of text.
+- The limits are 200 calls, 8 conditions and 100 labels for each, and in bytes, 1,024 for a line, 120 for a phrase, 64 for a name and 35 for a language. `DEFINE`'s phrase and a label are measured as typed. A phrase that finds a call, in `SHOUT`, `LABEL` or `DROP`, is measured at its usual width, so the longest call is found at either. A name has no spaces, and no name or phrase has `|`, `=`, a control character or a mark that changes the direction of text.

@@ -4,12 +4,12 @@ import ./conditions
 import ./pitch { parse_meters, Piece, Player, Point }
 import ./refusal { Refusal }
 import ./state { Rearrangement, Teaching }
-import ./words { key_of, Language, Name, Phrase }
+import ./words { key_of, Language, Name, Phrase, Spelling }
 
 pub type Request =
   | join(Name, Language)
   | rearrange(Rearrangement)
-  | shout(board: Int, phrase: Phrase)
+  | shout(board: Int, phrase: Spelling)
   | list_calls
   | tutor(token: Text)
   | teach(Teaching)
@@ -27,7 +27,7 @@ pub fn parse(line: [u8]) -> Request {
     "TUTOR" => :tutor(arguments.trim())
     "DEFINE" => parse_define(arguments)
     "LABEL" => parse_label(arguments)
-    "DROP" => parse_phrase(arguments).map(phrase => :teach(:drop(phrase)))
+    "DROP" => parse_spelling(arguments).map(phrase => :teach(:drop(phrase)))
     else => fail Refusal.unknown_command
   }
 
@@ -62,7 +62,7 @@ fn parse_point(x: Str, y: Str) -> Point? {
 
 fn parse_shout(arguments: Str) -> Request? {
   (board, phrase) = arguments.trim().cut(' ')
-  :shout(try board.to_int(), try parse_phrase(try phrase))
+  :shout(try board.to_int(), try parse_spelling(try phrase))
 }
 
 fn parse_define(arguments: Str) -> Request? {
@@ -75,8 +75,10 @@ fn parse_label(arguments: Str) -> Request? {
   (language, rest) = arguments.trim().cut(' ')
   (phrase, label) = (try rest).cut('=')
   :teach(
-    :label(try parse_phrase(phrase), try parse_language(language), try parse_phrase(try label))
+    :label(try parse_spelling(phrase), try parse_language(language), try parse_phrase(try label))
   )
 }
 
 fn parse_phrase(text: Str) -> Phrase? { Phrase.of(unicode.trim(text)) }
+
+fn parse_spelling(text: Str) -> Spelling? { Spelling.of(unicode.trim(text)) }

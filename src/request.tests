@@ -25,6 +25,27 @@ test "a call needs words, since all calls without any would be the same one" {
   expect parse("LABEL es right = {arrow}") == :teach(:label("right", "es", arrow))
 }
 
+test "a phrase that's kept is measured as typed, and one that finds a call at its usual width" {
+  (usual, other) = each(("a", "ａ"), ("パ", "ﾊﾟ"))
+  longest = other.repeat(120 / usual.size)
+  expect parse("SHOUT 1 {longest}") == :shout(1, longest)
+  for line in [
+    "SHOUT 1 {longest}a",
+    "DROP {usual.repeat(120 / usual.size)}a",
+    "DEFINE {longest} = open",
+    "LABEL es time = {longest}",
+  ] {
+    expect parse(line) fails Refusal.bad_arguments
+  }
+}
+
+test "width still counts in the rest of a request" {
+  expect parse("ＳＨＯＵＴ 1 time") fails Refusal.unknown_command
+  line =
+    each("SHOUT １ time", "DEFINE time ＝ open", "DEFINE time = ｏｐｅｎ", "LABEL ｅｓ time = solo")
+  expect parse(line) fails Refusal.bad_arguments
+}
+
 test "no line causes a panic" (arguments: List<u8>) {
   verb = each(
     "",

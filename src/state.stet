@@ -7,7 +7,7 @@ import ./conditions { Conditions }
 import ./judge { Verdict }
 import ./pitch { are_mirrored, Piece, Point, Position }
 import ./refusal { Refusal }
-import ./words { covers, key_of, Language, Name, Phrase }
+import ./words { covers, key_of, Language, Name, Phrase, Spelling }
 
 const max_calls = 200
 const max_labels_per_call = 100
@@ -32,14 +32,21 @@ pub type State {
 }
 
 pub State is store.Tables {
-  calls as store.key_version(2, by: upgrade_call_key)
-  labels as store.key_version(2, by: upgrade_label_key)
+  calls as store.key_version(2, by: upgrade_call_key).key_version(3, by: upgrade_call_width)
+  labels as store.key_version(2, by: upgrade_label_key).key_version(3, by: upgrade_label_width)
 }
 
 // The first version's keys weren't loosened.
 fn upgrade_call_key(key: Text) -> Text? { words.loosened(key) }
 
 fn upgrade_label_key(key: (Text, Language)) -> (Text, Language)? { (words.loosened(key.0), key.1) }
+
+// The second version's keys kept the width of their letters.
+fn upgrade_call_width(key: Text) -> Text? { words.at_usual_width(key) }
+
+fn upgrade_label_width(key: (Text, Language)) -> (Text, Language)? {
+  (words.at_usual_width(key.0), key.1)
+}
 
 pub fn State.new() -> State { State {} }
 
@@ -157,8 +164,8 @@ fn State.publish(edit self, position: Position) {
 
 pub type Teaching =
   | define(Phrase, Conditions)
-  | label(call: Phrase, language: Language, label: Phrase)
-  | drop(Phrase)
+  | label(call: Spelling, language: Language, label: Phrase)
+  | drop(Spelling)
 
 // This makes a new board too, since each board lists the calls that fit.
 pub fn State.teach(edit self, teaching: Teaching) {
@@ -229,7 +236,7 @@ fn State.define(edit self, phrase: Phrase, conditions: Conditions) {
   @calls.put(key, Call { phrase, conditions, since })
 }
 
-fn State.set_label(edit self, phrase: Phrase, language: Language, label: Phrase) {
+fn State.set_label(edit self, phrase: Spelling, language: Language, label: Phrase) {
   key = key_of(phrase)
   if not @calls.has(key) { fail Refusal.unknown_call }
   if not @labels.has((key, language)) and @labels.count_under(key) >= max_labels_per_call {
@@ -239,7 +246,7 @@ fn State.set_label(edit self, phrase: Phrase, language: Language, label: Phrase)
   @labels.put((key, language), Label { phrase: label })
 }
 
-fn State.drop(edit self, phrase: Phrase) {
+fn State.drop(edit self, phrase: Spelling) {
   claim succeeds == (old @calls).has(key_of(phrase))
   claim if succeeds { is_dropped(old self, self, key_of(phrase)) }
 
@@ -313,7 +320,7 @@ spec fn State.is_closest(self, key: Text, tag: Language, language: Language) -> 
 // ## Shouts
 
 // Judges what a learner shouted against the board that they saw, and keeps it for everyone to see.
-pub fn State.shout(edit self, learner: Name, seen: Board, phrase: Phrase) -> Verdict {
+pub fn State.shout(edit self, learner: Name, seen: Board, phrase: Spelling) -> Verdict {
   // The current board plays no part, and the call is no newer than the board that was seen.
   claim succeeds == ((old @calls).get(key_of(phrase)) is some(known) and known.since <= seen.number)
   claim if succeeds {

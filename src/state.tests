@@ -46,6 +46,19 @@ test "a call and its labels are found under the keys that the first version save
   expect upgrade_label_key((saved_key, "es")) == (key_of(phrase), "es")
 }
 
+test "a call and its labels are found at either width under the second version's keys" {
+  (phrase, other_width, saved_key) = each(
+    ("Ｔｕｒｎ！", "turn", "ｔｕｒｎ"),
+    ("Man on!", "ｍａｎ ｏｎ", "manon"),
+    ("ﾊﾞｯｸ", "バック", "ﾊﾞｯｸ"),
+    ("Ｉ\u{307}ｌｅｒｉ", "İleri", "ｉ\u{307}ｌｅｒｉ"),
+  )
+  for typed in [phrase, other_width] {
+    expect upgrade_call_width(saved_key) == key_of(typed)
+    expect upgrade_label_width((saved_key, "es")) == (key_of(typed), "es")
+  }
+}
+
 // ## The rules
 // No request breaks one, so only these tests would notice if a rule were weakened.
 

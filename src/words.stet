@@ -19,15 +19,19 @@ pub spec fn covers(tag: Language, language: Language) -> Bool {
 // The words of a call, in any language.
 pub type Phrase = Text where is_phrase(it)
 
-// Two phrases are the same call if they differ only in case, spacing, punctuation, symbols and
-// characters that can't be seen. Keys are saved, so changing this needs a new version of them.
+// A phrase that's only typed to find a call. It isn't kept, and its width may make it take more
+// bytes than the call's own phrase could.
+pub type Spelling = Text where is_spelling(it)
+
+// Two phrases are the same call if they differ only in case, width, spacing, punctuation, symbols
+// and characters that can't be seen. Keys are saved, so changing this needs a new version of them.
 pub fn key_of(phrase: Str) -> Text {
   var letters = ""
   for c in phrase.chars {
     if not is_blank(c) and not unicode.is_punctuation_or_symbol(c) { letters.push_char(c) }
   }
 
-  loosened(unicode.name_key(letters))
+  at_usual_width(loosened(unicode.name_key(letters)))
 }
 
 // Drops what name_key tells apart and a learner can't: invisible characters, and the dot of an i.
@@ -41,12 +45,47 @@ pub fn loosened(name_key: Str) -> Text {
   unicode.nfc(unicode.nfd(visible).replace("ı", "i").replace("i\u{307}", "i"))
 }
 
+// This is the last step in making a key, so that it also upgrades one that was saved without it.
+pub fn at_usual_width(loosened_key: Str) -> Text {
+  if not loosened_key.char_list().any(is_width_form) { return loosened_key }
+
+  var usual = ""
+  for c in loosened_key.replace("ｉ\u{307}", "ｉ").chars { usual.add(usual_form(c)) }
+
+  unicode.nfc(usual)  // This joins each voicing mark or accent to its letter.
+}
+
+// Unicode's block of half-width and full-width forms. Outside it, NFKC would drop more than width.
+fn is_width_form(c: Char) -> Bool { c is '\u{ff00}'..='\u{ffef}' }
+
+// For half-width Hangul, NFKC gives the pieces of syllables, and not the letters that people type.
+const hangul_letters: Map<Text, Text> = Map.of(
+  "ㄱㄲㄳㄴㄵㄶㄷㄸㄹㄺㄻㄼㄽㄾㄿㅀㅁㅂㅃㅄㅅㅆㅇㅈㅉㅊㅋㅌㅍㅎ".char_list()
+    + "ㅏㅐㅑㅒㅓㅔㅕㅖㅗㅘㅙㅚㅛㅜㅝㅞㅟㅠㅡㅢㅣ".char_list(),
+  letter => (unicode.nfkc("{letter}"), "{letter}"),
+)
+
+fn usual_form(c: Char) -> Text {
+  if not is_width_form(c) { return "{c}" }
+  plain = unicode.nfkc("{c}")
+  hangul_letters.get(plain) else plain
+}
+
+fn is_phrase(text: Str) -> Bool { text.size <= max_phrase_size and is_wording(text) }
+
+fn is_spelling(text: Str) -> Bool {
+  text.char_list().sum(usual_size) <= max_phrase_size and is_wording(text)
+}
+
+// A half-width voicing mark adds nothing, since at full width it's part of its letter.
+fn usual_size(c: Char) -> Int {
+  if c is 'ﾞ' | 'ﾟ' { 0 } else { usual_form(c).size }
+}
+
 // It needs words, unless it has an invisible character, as an emoji that's used as a label may.
-fn is_phrase(text: Str) -> Bool {
+fn is_wording(text: Str) -> Bool {
   chars = text.char_list()
-  text.size <= max_phrase_size
-    and chars.all(is_safe_to_show)
-    and (key_of(text) != "" or chars.any(unicode.is_default_ignorable))
+  chars.all(is_safe_to_show) and (key_of(text) != "" or chars.any(unicode.is_default_ignorable))
 }
 
 fn is_name(text: Str) -> Bool {

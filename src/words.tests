@@ -92,6 +92,7 @@ test "any character but a space, punctuation or a symbol makes a phrase, as save
     c = Char.of(u32(code)) else continue
     if not is_safe_to_show(c) { continue }
     expect is_phrase("{c}") == not (is_blank(c) or unicode.is_punctuation_or_symbol(c))
+    expect usual_size(c) <= c.utf8_size()  // So every phrase is a spelling too.
   }
 }
 

@@ -16,7 +16,7 @@ pub fn shout_agrees_with_fits(
   shown: State,
   edit now: State,
   learner: Name,
-  phrase: Phrase,
+  phrase: Spelling,
 ) -> ProofOnly<Bool> fails nothing {
   proved require shown.is_valid() and now.follows(shown)
   claim result
