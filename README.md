@@ -44,7 +44,7 @@ Both sides send lines of UTF-8. Each request gets one `OK` or `ERR reason`, in o
 | `CALLS` | Sends `CALL phrase = conditions \| label` for each call, and then `OK` |
 | `TUTOR token` | Allows the three requests below |
 | `DEFINE phrase = conditions` | Adds or replaces a call. The phrase is in the club's language |
-| `LABEL language phrase = label` | Gives a call its label in a language. One for `pt` also serves `pt-br`, unless that has its own |
+| `LABEL language phrase = label` | Gives a call its label in a language. One for `pt` also serves `pt-br`, unless that has its own. One for `pt-br` serves `pt` and `pt-pt` if they have nothing closer |
 | `DROP phrase` | Removes a call and its labels |
 
 The server also sends these, between replies:

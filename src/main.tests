@@ -356,6 +356,40 @@ test "a learner who names a region gets its label, or else the language's" {
   })
 }
 
+test "a learner with no label of his own gets another region's, but not another language's" {
+  with_server(() => {
+    start_sample_lesson()
+    for line in ["LABEL de-ch time = Ziit!", "LABEL de-at time = Zeit!"] { teach(line) }
+    for (tag, label) in [("de", "Zeit!"), ("de-de", "Zeit!"), ("de-ch", "Ziit!"), ("den", "time")] {
+      expect join(tag, tag)[2] == "FITS on your left | {label}"
+    }
+
+    teach("LABEL de time = Ruhig!")
+    for tag in ["de", "de-de"] { expect receive(tag)[2] == "FITS on your left | Ruhig!" }
+    expect join("de-at", "de-at")[2] == "FITS on your left | Zeit!"
+  })
+}
+
+test "the variety that shares the most parts is shown everywhere, until a shortening has a label" {
+  with_server(() => {
+    start_sample_lesson()
+    for line in ["LABEL zh-hans time = 有时间", "LABEL zh-hant-tw time = 有時間"] { teach(line) }
+    (tag, label, later) = each(
+      ("zh-hant", "有時間", "不急"),
+      ("zh-hant-hk", "有時間", "不急"),
+      ("zh", "有时间", "不急"),
+      ("zh-hant-tw", "有時間", "有時間"),
+    )
+    expect join("mei", tag)[2] == "FITS on your left | {label}"
+    expect send("mei", "CALLS").has("CALL time = no pressure within 8 | {label}")
+    _ = send("Ken", "SHOUT 31 time")
+    expect receive("mei")[0] == "VERDICT 31 Ken right time | {label}"
+
+    teach("LABEL zh time = 不急")
+    expect receive("mei")[2] == "FITS on your left | {later}"
+  })
+}
+
 test "labels outlast a new definition, but not a drop" {
   with_server(() => {
     start_lesson()

@@ -7,7 +7,7 @@ import ./conditions { Conditions }
 import ./judge { Verdict }
 import ./pitch { are_mirrored, Piece, Point, Position }
 import ./refusal { Refusal }
-import ./words { covers, key_of, Language, Name, Phrase, Spelling }
+import ./words { covers, key_of, Language, Name, Phrase, share_parts, Spelling }
 
 const max_calls = 200
 const max_labels_per_call = 100
@@ -281,12 +281,17 @@ pub fn State.fitting_calls(self) -> List<Call> {
 
 // Returns a call's label in a language, or the club's own words if it has none.
 pub fn State.label(self, phrase: Phrase, language: Language) -> Text {
-  // It's the label whose tag is closest to the learner's. Only if he can read none of them does he
-  // get the club's words, which give the answer away.
+  // It's the label of the closest tag that covers the learner's, or else of the nearest variety.
+  // Only if there's neither does he get the club's words, which give the answer away.
   claim if @is_labeled_for(key_of(phrase), language) {
     any tag: Language {
       @labels.row((key_of(phrase), tag))?.phrase == result
         and @is_closest(key_of(phrase), tag, language)
+    }
+  } else if @has_variety(key_of(phrase), language) {
+    any tag: Language {
+      @labels.row((key_of(phrase), tag))?.phrase == result
+        and @is_nearest_variety(key_of(phrase), tag, language)
     }
   } else {
     result == phrase
@@ -302,7 +307,28 @@ pub fn State.label(self, phrase: Phrase, language: Language) -> Text {
     if @labels.get((key, language[..size])) is some(label) { return label.phrase }
   }
 
-  phrase
+  @variety_label(key, language) else phrase
+}
+
+// This is for a learner whose tag no label covers. So any that shares his first parts has more.
+fn State.variety_label(self, key: Text, language: Language) -> Phrase? {
+  proved require not @is_labeled_for(key, language)
+  claim (result is not none) == @has_variety(key, language)
+  claim if result is some(label) {
+    any tag: Language {
+      @labels.row((key, tag))?.phrase == label and @is_nearest_variety(key, tag, language)
+    }
+  }
+
+  var nearest: Phrase? = none
+  for size in 0..language.size + 1 {
+    if size < language.size and language[size] != '-' { continue }
+    stem = Language.of("{language[..size]}-") else break  // No tag is that long.
+    [label] = @labels.all().with_prefix((key, stem)).limit(1).values() else break
+    nearest = label.phrase
+  }
+
+  nearest
 }
 
 spec fn State.is_labeled_for(self, key: Text, language: Language) -> Bool {
@@ -314,6 +340,26 @@ spec fn State.is_labeled_for(self, key: Text, language: Language) -> Bool {
 spec fn State.is_closest(self, key: Text, tag: Language, language: Language) -> Bool {
   covers(tag, language) and every other: Language {
     if covers(other, language) and other.size > tag.size { @labels.row((key, other)) is none }
+  }
+}
+
+// Some label's tag has the same first part as the language.
+spec fn State.has_variety(self, key: Text, language: Language) -> Bool {
+  any tag: Language {
+    @labels.row((key, tag)) is not none and any size: Int { share_parts(tag, language, size) }
+  }
+}
+
+// No label's tag shares more parts with the language, and none that shares as many comes earlier.
+spec fn State.is_nearest_variety(self, key: Text, tag: Language, language: Language) -> Bool {
+  any most: Int {
+    share_parts(tag, language, most) and every other: Language {
+      every size: Int {
+        if @labels.row((key, other)) is not none and share_parts(other, language, size) {
+          size < most or (size == most and tag <= other)
+        }
+      }
+    }
   }
 }
 

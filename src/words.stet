@@ -16,6 +16,15 @@ pub spec fn covers(tag: Language, language: Language) -> Bool {
   language.starts_with(tag) and (language.size == tag.size or language[tag.size] == '-')
 }
 
+// Two tags have the same whole parts in their first `size` bytes. So a greater size is more parts.
+pub spec fn share_parts(tag: Language, language: Language, size: Int) -> Bool {
+  ends_part(tag, size) and ends_part(language, size) and tag[..size] == language[..size]
+}
+
+spec fn ends_part(tag: Language, at: Int) -> Bool {
+  at == tag.size or (0 <= at < tag.size and tag[at] == '-')
+}
+
 // The words of a call, in any language.
 pub type Phrase = Text where is_phrase(it)
 
