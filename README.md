@@ -76,7 +76,7 @@ Proved, for every position and every saved state:
 - **A shout is judged against the board that it names,** from those recorded for its connection. A board is recorded exactly when its lines are made, and those are handed to the connection before another request is read.
 - **Everyone's verdict is the shouter's.** The outcome in the reply, its board and its players are saved together, and stay as they are until there are 1,000 newer verdicts. Each time that a client is brought up to date, it gets the lines of every saved verdict since the last time, in order, and a count of any that are gone. That it's brought up to date promptly, and that the lines arrive, is only tested.
 - **`FITS` agrees with the verdicts.** It has the label of each call that fits, and of no other. A shout for that board is then right if its call was listed and wrong if it wasn't, whatever has been moved, defined or dropped since. Once its board has been found, the saved state refuses it just when the call doesn't exist, or its conditions are newer than the board. This is proved for one change, and to carry on from each to the next, starting from an empty data folder. Finding a call by its words is only tested.
-- **A learner gets the label closest to his language,** and the club's words only if the call has none for it.
+- **A learner gets the label closest to his language,** and never another language's. It's his own tag's, or else its longest shortening's. Failing that, it's that of the tag that shares the most leading parts with his, and after a tie the first in ASCII order. He gets the club's words only if no label's tag has his first part. That's the label in `FITS` and `VERDICT`. That `CALLS` has it too is only tested.
 - **Who has the ball, and who is offside,** are exactly as "Defining a call" says, for both teams. Whether a call fits, even one about offside, is only tested.
 - **A verdict points out the carrier first, and neither it nor `MARKS` gives anyone a false role.** For example, a `covered` player is an onside teammate whose lane is blocked, and a `blocking` one can cut out a pass to an onside teammate. Of `pressing` it's only proved that he's an opponent, and of `distant` that he isn't the carrier. Measuring a lane, finding the offside line and choosing whom to point out are only tested.
 - **A request changes just what it names.** `MOVE` puts each piece where its last move says and leaves the rest, `MIRROR` flips every piece, and `RESET` gives the kickoff. None of them touches the calls or the labels, and `SHOUT` touches neither those nor the board. `DEFINE`, `LABEL` and `DROP` move nobody and change only their own call or label, and a drop takes the call's labels with it. The saved state only refuses one of these for a call that doesn't exist, or at the limits on calls and labels. A request only counts as a success once the store has accepted its change.

@@ -320,15 +320,69 @@ fn State.variety_label(self, key: Text, language: Language) -> Phrase? {
     }
   }
 
-  var nearest: Phrase? = none
+  var nearest: (Language, Phrase)? = none
+  spec var most = -1
   for size in 0..language.size + 1 {
+    invariant most < size
+    invariant match nearest {
+      some((tag, label)) =>
+        @labels.row((key, tag))?.phrase == label and share_parts(tag, language, most)
+      none => true
+    }
+
+    invariant every other: Language {
+      every shared in 0..size {
+        if @labels.row((key, other)) is not none and share_parts(other, language, shared) {
+          nearest is some((tag, _)) and (shared < most or (shared == most and tag <= other))
+        }
+      }
+    }
+
     if size < language.size and language[size] != '-' { continue }
-    stem = Language.of("{language[..size]}-") else break  // No tag is that long.
-    [label] = @labels.all().with_prefix((key, stem)).limit(1).values() else break
-    nearest = label.phrase
+    stem = "{language[..size]}-"
+    prove every other: Language {
+      every shared in size..language.size + 1 {
+        if share_parts(other, language, shared) and not covers(other, language) {
+          other.starts_with(stem)
+        }
+      }
+    }
+
+    first = @first_label_with_prefix(key, stem) else break
+    prove share_parts(first.0, language, size)
+    nearest = first
+    spec most = size
   }
 
-  nearest
+  (_, label) = try nearest
+  label
+}
+
+fn State.first_label_with_prefix(self, key: Text, prefix: Text) -> (Language, Phrase)? {
+  claim if result is some((tag, label)) {
+    tag.starts_with(prefix) and @labels.row((key, tag))?.phrase == label
+  }
+
+  claim every other: Language {
+    if @labels.row((key, other)) is not none and other.starts_with(prefix) {
+      result is some((tag, _)) and tag <= other
+    }
+  }
+
+  row = try @labels.all().under(key).from((key, prefix)).first()
+  (_, tag) = row.key()
+  prove every other: Language {
+    if prefix <= tag <= other and other.starts_with(prefix) { tag.starts_with(prefix) }
+  } by {
+    prefix_is_kept_between(prefix, tag, other)
+  }
+
+  if tag.starts_with(prefix) { (tag, row.value().phrase) } else { none }
+}
+
+// The texts that begin with a prefix come together, straight after it.
+proof fn prefix_is_kept_between(prefix: Str, middle: Str, last: Str) {
+  claim if prefix <= middle <= last and last.starts_with(prefix) { middle.starts_with(prefix) }
 }
 
 spec fn State.is_labeled_for(self, key: Text, language: Language) -> Bool {
