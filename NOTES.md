@@ -2,6 +2,7 @@
 
 ## Open questions about the spec
 - **Should the free-standing voicing marks `゛` and `゜` count?** Unicode has them as symbols, so they're ignored: `ハ゛ック` finds `ハック`, while `ﾊﾞｯｸ` finds `バック`. Saved keys don't have them, so counting them would need the keys to be rebuilt from the phrases.
+- **Does a voicing mark on a letter that isn't kana matter?** Straight after `İ`, or a Greek letter with an iota below it, `ﾞ` and its full-width form still make different calls. That's the one known gap in rule 8. Closing it needs the same rebuilding, or such a saved call would be listed and not found, against rule 4.
 
 ## What must always hold
 1. My call is judged against the position that I had on screen, whatever has been dragged since.

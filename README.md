@@ -88,7 +88,7 @@ For every request, these are only tested: reading it from its line, passing a va
 The rest is only tested:
 - Pressure, lanes, directions, `MARKS` and the players of right and wrong verdicts are compared with a plain model, src/model.tests, for both teams and for calls of several conditions.
 - Generated lessons run on the whole server, and each line that two learners get is compared with a model, including a shout of every call for every board.
-- Phrases match in any case, spacing and punctuation, in several alphabets, and differ if their letters do.
+- Phrases match in any case, width, spacing and punctuation, in several alphabets, and differ if their letters do. A call of any size is found at either width, as is one under a key that an earlier build saved.
 - A confirmed `DEFINE`, `LABEL` or `DROP` survives crashes, power failures and a failing disk, and a `MOVE` survives a power failure. A refused request changes nothing.
 - In a sample lesson, what a learner is sent is the same whatever the tutor's token is.
 - test/run.py runs the built server with 200 calls and 100 learners at once.

@@ -92,6 +92,17 @@ def fill_the_calls():
     assert tutor.latest["FITS"].count("|") == 199
 
 
+def use_the_longest_call_at_full_width():
+    """It gets the most labels, with the longest tags, and the learner has none of those tags."""
+    tutor = sign_in_tutor()
+    phrase = "０" * 119 + "１"
+    for i in reversed(range(100)):
+        tutor.change(f"LABEL x-{i:033} {phrase} = {i:2>120}")
+    learner = Client("Ana", "x-" * 17 + "x")
+    assert learner.ask(f"SHOUT {learner.board()} {phrase}") == "OK right"
+    assert learner.read_until("VERDICT").endswith(f" {1:0120} | {0:2>120}")
+
+
 def drag_and_shout_in_a_crowd():
     """100 learners each drag and shout at once, with all 200 calls fitting."""
     learners = [Client(f"p{i}", f"{i:035}") for i in range(100)]
@@ -110,4 +121,5 @@ def drag_and_shout_in_a_crowd():
 with_server("lesson", teach_the_lesson)
 with_server("lesson", practice_after_a_restart)
 with_server("full", fill_the_calls)
+with_server("full", use_the_longest_call_at_full_width)
 with_server("full", drag_and_shout_in_a_crowd)
