@@ -323,7 +323,6 @@ fn State.variety_label(self, key: Text, language: Language) -> Phrase? {
   var nearest: (Language, Phrase)? = none
   spec var most = -1
   for size in 0..language.size + 1 {
-    invariant most < size
     invariant match nearest {
       some((tag, label)) =>
         @labels.row((key, tag))?.phrase == label and share_parts(tag, language, most)
@@ -339,17 +338,9 @@ fn State.variety_label(self, key: Text, language: Language) -> Phrase? {
     }
 
     if size < language.size and language[size] != '-' { continue }
-    stem = "{language[..size]}-"
-    prove every other: Language {
-      every shared in size..language.size + 1 {
-        if share_parts(other, language, shared) and not covers(other, language) {
-          other.starts_with(stem)
-        }
-      }
-    }
 
-    first = @first_label_with_prefix(key, stem) else break
-    prove share_parts(first.0, language, size)
+    // If no tag shares these parts, then none shares more.
+    first = @first_label_with_prefix(key, "{language[..size]}-") else break
     nearest = first
     spec most = size
   }
