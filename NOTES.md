@@ -1,22 +1,26 @@
 # Notes
 
 ## Open questions about the spec
-- **Should the free-standing voicing marks `゛` and `゜` count?** Unicode has them as symbols, so they're ignored: `ハ゛ック` finds `ハック`, while `ﾊﾞｯｸ` finds `バック`. Saved keys don't have them, so counting them would need the keys to be rebuilt from the phrases.
-- **Does a voicing mark on a letter that isn't kana matter?** Straight after `İ`, or a Greek letter with an iota below it, `ﾞ` and its full-width form still make different calls. That's the one known gap in rule 8. Closing it needs the same rebuilding, or such a saved call would be listed and not found, against rule 4.
+- **Should an earlier board with the question's position give its answer away?** A drill is saved from the shared board, so whoever was connected then saw its `FITS`. He can also shout for that board while the question is open, and everyone sees the verdict at once, with the same `AT`. The ticket asks for that, and rule 9 only covers the question's own board. For now, save drills before the learners join.
 
 ## What must always hold
 1. My call is judged against the position that I had on screen, whatever has been dragged since.
 2. Mirroring the pitch changes no verdict, except by swapping left and right.
 3. I see exactly the same positions as everyone else, whatever my language.
-4. A call that my board says fits is judged right, and any other is judged wrong.
+4. A call that my board's `FITS` lists is judged right, and any that it leaves out is judged wrong.
 5. Everyone sees each verdict, and the players that made the call right or wrong.
 6. Only the tutor can change the calls, and a change that was confirmed is never lost.
 7. If a call has a label in any variety of my language, I'm shown one, and never another language's. A label for my own tag, or a shortening of it, always comes first.
-8. The width at which I type a call never changes its verdict.
+8. The width at which I type a call never changes its verdict, within the limits on voicing marks below.
+9. Until the reveal, nothing that I'm sent about the question's board tells me which calls fit, what anyone else answered, or whether I was right.
+10. My first answer to a question counts exactly once, however I reconnect and whenever the server stops. My score is just the total of my revealed answers since it was last cleared.
+11. My answer gets the verdict that the same shout would get on that position with no question open, and at the reveal everyone sees it.
+12. Only a tutor saves, forgets, lists or asks a drill, reveals the answers or clears the scores. I'm never sent a drill's name. Once confirmed, drills, scores, an open question and its answers outlast a crash.
 
 ## Other rules that a user would notice
-- The board shows the meanings that fit before a learner answers. The exercise is to shout the club's words for one.
+- With no question open, the board shows the meanings that fit before a learner answers. The exercise is to shout the club's words for one.
 - A phrase matches whatever its case, width, spacing, punctuation, symbols and invisible characters. So `DEFINE time?` replaces `Time!`, and a call can't be only emoji. Accents count, but the dot of an i doesn't, since Turkish and English pair the capitals differently. Japanese voicing marks count too, hiragana differs from katakana, and `²` and `②` aren't `2`. Phrases and labels are shown just as the tutor typed them.
+- Voicing marks have two limits. The free-standing `゛` and `゜` are symbols, so they're ignored: `ハ゛ック` finds `ハック`, while `ﾊﾞｯｸ` finds `バック`. And straight after `İ`, or a Greek letter with an iota below it, `ﾞ` and its full-width form make different calls.
 - The server won't start on a data folder in which two calls match each other, as an early build's `İleri` and `ileri` may, or its `ｔｉｍｅ` and `time`. It changes nothing, so `DROP` one with the build that saved them.
 - A shout that isn't one of the club's phrases gets `unknown_call`, even if its board listed a call that's since been dropped, and nobody else hears of it.
 - You get the label whose tag is closest to yours: `zh-hant-tw` tries that, then `zh-hant`, then `zh`. If there's none, you get another variety's, even in another script: of the tags with the same first part as yours, the one that shares the most leading parts, and after a tie the first in ASCII order. Parts only match whole, so `den` isn't a variety of `de`. Failing that, the call is shown in the club's words.
@@ -26,10 +30,14 @@
 - While the ball is loose, every call is wrong and no player is pointed out.
 - A right verdict points out the players behind all of its conditions, and a wrong one only those behind the conditions that failed. If nobody is in a condition's direction at all, it points out nobody but the carrier.
 - A slow client skips to the latest board, and is disconnected if its buffers are full and it reads nothing for a minute. A newcomer gets no earlier verdicts.
+- While a question is open, only a malformed request and `tutor_only` come before `question_open`. An answer gets a shout's usual refusals first, then `already_answered`, then `too_many`, and no refusal uses it up.
+- A tutor's shout for the question's board is an answer like any other. A question stays open when its tutor leaves.
+- Whoever isn't connected at the reveal is still scored, but isn't sent the verdicts later.
+- A drill is only a position, so it's asked with the calls of the day. `mirrored` may be in any case, and is a drill's name if it comes first.
 - If two people move the same piece, the later move wins. All 22 players are always on the pitch, and may share a spot.
 - Anyone who can reach the port may join, under any name. Names aren't unique or checked, so two learners can have the same one.
 - Two calls may share a label, since one word may translate both. Each is judged by its own conditions.
 - Labels outlast a new definition of their call. A verdict has the call's latest label, which may not be the one on its board.
 - A bad first line or a wrong token closes the connection. After the first line, blank lines are ignored.
 - A client has a minute to join, and a minute to finish a line that it has begun. Otherwise it may stay silent. A last line with no line ending isn't run, and gets no reply.
-- The limits are 200 calls, 8 conditions and 100 labels for each, and in bytes, 1,024 for a line, 120 for a phrase, 64 for a name and 35 for a language. `DEFINE`'s phrase and a label are measured as typed. A phrase that finds a call, in `SHOUT`, `LABEL` or `DROP`, is measured at its usual width, so the longest call is found at either. A name has no spaces, and no name or phrase has `|`, `=`, a control character or a mark that changes the direction of text.
+- The limits are 200 drills, 500 names with a score or a waiting answer, 200 calls, 8 conditions and 100 labels for each, and in bytes, 1,024 for a line, 120 for a phrase, 64 for a learner's or a drill's name and 35 for a language. `DEFINE`'s phrase and a label are measured as typed. A phrase that finds a call, in `SHOUT`, `LABEL` or `DROP`, is measured at its usual width, so the longest call is found at either. A name has no spaces, and no name or phrase has `|`, `=`, a control character or a mark that changes the direction of text.
