@@ -42,10 +42,12 @@ Both sides send lines of UTF-8. Each request gets one `OK` or `ERR reason`, in o
 | `MIRROR`, `RESET` | Flips the pitch left to right, or sets it up for kickoff |
 | `SHOUT board phrase` | Answers for the board with that number, which is the one on your screen. The reply is `OK right` or `OK wrong` |
 | `CALLS` | Sends `CALL phrase = conditions \| label` for each call, and then `OK` |
-| `TUTOR token` | Allows the three requests below |
+| `TUTOR token` | Allows the requests below |
 | `DEFINE phrase = conditions` | Adds or replaces a call. The phrase is in the club's language |
 | `LABEL language phrase = label` | Gives a call its label in a language. One for `pt` also serves `pt-br`, unless that has its own. One for `pt-br` serves `pt` and `pt-pt` if they have nothing closer |
 | `DROP phrase` | Removes a call and its labels |
+| `SAVE drill`, `FORGET drill` | Keeps the current position under a name, replacing any drill that had it, or removes one. Learners are never sent the name |
+| `DRILLS` | Sends `DRILL name` for each, and then `OK` |
 
 The server also sends these, between replies:
 

@@ -616,6 +616,38 @@ test "a call of any size up to the limit is shouted, labeled and dropped at any 
   })
 }
 
+// ## Drills
+
+test "drills match exactly, are listed in byte order, and outlast a power failure" {
+  with_server(() => {
+    start_lesson()
+    for name in ["😀", "ｂ", "é", "b2", "b10", "b", "B", "b", "gone"] {
+      expect send("tess", "SAVE {name}") == ["OK"]
+    }
+
+    expect send("tess", "FORGET Gone") == ["ERR unknown_drill"]
+    expect send("tess", "FORGET gone") == ["OK"]
+    power_loss()
+    start([])
+    start_lesson("tom")
+    expect send("tom", "DRILLS")
+      == ["B", "b", "b10", "b2", "é", "ｂ", "😀"].map(name => "DRILL {name}") + ["OK"]
+  })
+}
+
+test "a learner can't see or change the drills" {
+  with_server(() => {
+    start_lesson()
+    _ = join("ana")
+    teach("SAVE press")
+    for line in ["SAVE x", "FORGET press", "FORGET nowhere", "DRILLS"] {
+      expect send("ana", line) == ["ERR tutor_only"]
+    }
+
+    expect send("tess", "DRILLS") == ["DRILL press", "OK"]
+  })
+}
+
 // ## A whole lesson, against a model
 
 type Word = back | time | turn  // With only three, steps often name the same call.

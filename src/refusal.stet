@@ -6,8 +6,9 @@ pub type Refusal =
   | already_joined   // Only the first line can be JOIN.
   | bad_token        // That isn't a tutor's token.
   | try_later        // This address has tried too many wrong tokens.
-  | tutor_only       // Only a tutor can change the calls.
+  | tutor_only       // Only a tutor can ask for that.
   | unknown_call     // No call has those words in the club's language.
-  | too_many         // There's no room for another call, or for another label of this one.
+  | too_many         // There's no room for another call, label of this call, or drill.
   | unknown_board    // That board wasn't sent on this connection, or it was too long ago.
   | call_changed     // The tutor has defined that call since that board.
+  | unknown_drill    // No drill has exactly that name.

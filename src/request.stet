@@ -3,7 +3,7 @@ import unicode
 import ./conditions
 import ./pitch { parse_meters, Piece, Player, Point }
 import ./refusal { Refusal }
-import ./state { Rearrangement, Teaching }
+import ./state { QuizStep, Rearrangement, Teaching }
 import ./words { key_of, Language, Name, Phrase, Spelling }
 
 pub type Request =
@@ -13,6 +13,8 @@ pub type Request =
   | list_calls
   | tutor(token: Text)
   | teach(Teaching)
+  | quiz(QuizStep)
+  | list_drills
 
 pub fn parse(line: [u8]) -> Request {
   (verb, rest) = line.trim().cut(' ')
@@ -28,6 +30,9 @@ pub fn parse(line: [u8]) -> Request {
     "DEFINE" => parse_define(arguments)
     "LABEL" => parse_label(arguments)
     "DROP" => parse_spelling(arguments).map(phrase => :teach(:drop(phrase)))
+    "SAVE" => Name.of(arguments.trim()).map(drill => :quiz(:save(drill)))
+    "FORGET" => Name.of(arguments.trim()).map(drill => :quiz(:forget(drill)))
+    "DRILLS" => if arguments.is_blank() { :list_drills } else { none }
     else => fail Refusal.unknown_command
   }
 

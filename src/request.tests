@@ -46,6 +46,14 @@ test "width still counts in the rest of a request" {
   expect parse(line) fails Refusal.bad_arguments
 }
 
+test "a drill's name has the form of a learner's" {
+  expect parse("save  Müller-2 ") == :quiz(:save("Müller-2"))
+  name = each("", "a b", "a\tb", "a|b", "a".repeat(65))
+  expect parse("{each("SAVE", "FORGET")} {name}") fails Refusal.bad_arguments
+}
+
+expect parse("DRILLS all") fails Refusal.bad_arguments
+
 test "no line causes a panic" (arguments: List<u8>) {
   verb = each(
     "",
@@ -57,6 +65,7 @@ test "no line causes a panic" (arguments: List<u8>) {
     "LABEL es a = ",
     "DROP ",
     "SHOUT 1 ",
+    "SAVE ",
   )
   _ = parse(concat([verb, arguments])) catch _ { return }
 }

@@ -1,5 +1,5 @@
 // The stored data, and the changes that can be made to it.
-part proofs/state
+part quiz, proofs/state
 
 import server/saved_state
 import server/store
@@ -29,6 +29,7 @@ pub type State {
   labels: store.Table<(Text, Language), Label> = store.Table(),  // by that key and a language
   pub readonly shouts: store.Table<Int, Shout> = store.Table(),  // numbered from 1
   pub readonly shout_count: Int = 0,
+  drills: store.Table<Name, Drill> = store.Table(),
 }
 
 pub State is store.Tables {

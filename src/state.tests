@@ -26,6 +26,16 @@ test "when a call's labels are full, one can still be changed" {
   expect state.label("times", "es") == "solos"
 }
 
+test "when the drills are full, one can still be replaced or forgotten" {
+  var state = State {}
+  for i in 0..200 { state.quiz(:save("drill-{i}")) }
+
+  expect state.quiz(:save("another")) fails Refusal.too_many
+  state.quiz(:save("drill-7"))
+  state.quiz(:forget("drill-7"))
+  state.quiz(:save("another"))
+}
+
 test "a tag covers its varieties, and no language that only begins with the same letters" {
   var state = State {}
   state.teach(definition("time"))

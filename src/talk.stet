@@ -186,6 +186,14 @@ fn Session.run(edit self, command: Request, socket: net.Conn, tutors: config.Tok
       if not @is_tutor { fail Refusal.tutor_only }
       database.change(rules.no_caller(), (state, _) => state.teach(teaching))
     }
+    :quiz(step) => {
+      if not @is_tutor { fail Refusal.tutor_only }
+      database.change(rules.no_caller(), (state, _) => state.quiz(step))
+    }
+    :list_drills => {
+      if not @is_tutor { fail Refusal.tutor_only }
+      return view.drill_lines(database.state()) + ["OK"]
+    }
   }
 
   ["OK"]

@@ -89,6 +89,8 @@ pub fn call_lines(state: State, language: Language) -> List<Text> {
   })
 }
 
+pub fn drill_lines(state: State) -> List<Text> { state.drill_names().map(name => "DRILL {name}") }
+
 fn fits_line(state: State, language: Language) -> Text {
   labels = state.fitting_calls().map(call => state.label(call.phrase, language))
   if labels.is_empty() { "FITS" } else { "FITS {labels.join(" | ")}" }
