@@ -15,8 +15,13 @@ import ./talk
 claim never uses saved_state.Database.change except [talk.Session.run]
 claim never uses talk.Session.run except [talk.handle_connection]
 
-// The calls and labels only change with a new board, and only these two make one.
-claim never uses State.publish except [State.rearrange, State.teach]
+// The calls and labels only change with a new board, and only these make one.
+claim never uses State.publish except [
+  State.rearrange,
+  State.teach,
+  State.ask,
+  State.reveal_answers,
+]
 
 data Options is cli.Cli {
   listen: net.Address,  // where clients connect

@@ -648,6 +648,118 @@ test "a learner can't see or change the drills" {
   })
 }
 
+// ## Questions
+
+const pressed = kickoff.replace("a9=0,10", "a9=0,3")
+
+// Has Ana join the sample lesson, and saves three drills. The board is then number 31.
+fn save_drills() {
+  start_sample_lesson()
+  _ = join("Ana", "es")
+  for line in ["SAVE kickoff", "MOVE a9 0 3", "SAVE press", "MOVE ball 0 20", "SAVE loose"] {
+    teach(line)
+  }
+
+  for name in ["Ana", "Ken"] { _ = receive(name) }
+}
+
+// Saves the drills, and asks `press` as board 32.
+fn ask_press() {
+  save_drills()
+  expect send("tess", "ASK press") == ["OK", "BOARD 32 {pressed}", "QUESTION 32 0"]
+  expect_all_get(["Ana", "Ken"], ["BOARD 32 {pressed}", "QUESTION 32 0"])
+}
+
+fn expect_all_get(names: [Str], lines: [Text]) {
+  for name in names { expect receive(name) == lines }
+}
+
+test "only a tutor asks, and only a saved drill that some call fits" {
+  with_server(() => {
+    save_drills()
+    expect send("tess", "DRILLS") == ["DRILL kickoff", "DRILL loose", "DRILL press", "OK"]
+    for (line, reply) in [
+      ("ASK loose", "ERR nothing_fits"),
+      ("ASK Press", "ERR unknown_drill"),
+      ("ASK press twice", "ERR bad_arguments"),
+      ("REVEAL", "ERR no_question"),
+      ("FORGET loose", "OK"),
+      ("FORGET loose", "ERR unknown_drill"),
+    ] {
+      expect send("tess", line) == [reply]
+    }
+
+    for line in ["SAVE x", "FORGET press", "DRILLS", "ASK press", "REVEAL"] {
+      expect send("Ana", line) == ["ERR tutor_only"]
+    }
+
+    expect join("bo")[0].starts_with("BOARD 31 ")
+  })
+}
+
+test "a question's board has no marks or calls, and nothing changes until it's revealed" {
+  with_server(() => {
+    save_drills()
+    calls = send("Ana", "CALLS")
+    teach("ASK press")
+    expect_all_get(["Ana", "Ken"], ["BOARD 32 {pressed}", "QUESTION 32 0"])
+    expect join("bo") == ["BOARD 32 {pressed}", "QUESTION 32 0"]
+
+    for line in ["MOVE a9 0 30", "MIRROR", "RESET"] {
+      for name in ["Ana", "tess"] { expect send(name, line) == ["ERR question_open"] }
+    }
+
+    for line in [
+      "DEFINE time = open",
+      "LABEL es nothing = nada",
+      "DROP time",
+      "DROP nothing",
+      "SAVE x",
+      "FORGET press",
+      "FORGET nowhere",
+      "ASK press",
+      "ASK loose",
+      "ASK nowhere",
+    ] {
+      expect send("tess", line) == ["ERR question_open"]
+      expect send("Ana", line) == ["ERR tutor_only"]
+    }
+
+    expect send("Ana", "REVEAL") == ["ERR tutor_only"]
+    expect send("Ana", "MOVE a9 0 99") == ["ERR bad_arguments"]
+    expect send("Ana", "CALLS") == calls and calls.size == 8
+    expect send("tess", "DRILLS") == ["DRILL kickoff", "DRILL loose", "DRILL press", "OK"]
+  })
+}
+
+test "a question outlasts its tutor's connection, and any tutor can reveal it" {
+  with_server(() => {
+    ask_press()
+    close("tess")
+    _ = join("tom")
+    for line in ["TUTOR {token}", "REVEAL"] { expect send("tom", line)[0] == "OK" }
+
+    lines = receive("Ana")
+    expect lines.size == 3 and lines[0] == "BOARD 33 {pressed}" and lines[1].starts_with("MARKS ")
+    expect lines[2] == "FITS ¡atrás! | ¡te llegan! | ¡a tu izquierda!"
+    expect send("Ana", "RESET")[..2] == ["OK", "BOARD 34 {kickoff}"]
+  })
+}
+
+test "a drill is asked as it was last saved, if a call fits it the way round that it's asked" {
+  with_server(() => {
+    _ = join("tess")
+    for line in ["TUTOR {token}", "MOVE ball 0 20", "SAVE x", "RESET", "SAVE x"] { teach(line) }
+    expect send("tess", "ASK x") == ["ERR nothing_fits"]
+
+    teach("DEFINE right = open right within 20")
+    expect send("tess", "ASK x") == ["ERR nothing_fits"]
+    expect send("tess", "ASK x mirrored")[1].contains(" h10=10,-3 ")
+    teach("REVEAL")
+    expect send("tess", "ASK x") == ["ERR nothing_fits"]
+  })
+}
+
 // ## A whole lesson, against a model
 
 type Word = back | time | turn  // With only three, steps often name the same call.

@@ -1,4 +1,4 @@
-// The tutor's saved drills.
+// The tutor's saved drills, and the questions that she sets from them.
 part of state
 
 const max_drills = 200
@@ -6,12 +6,19 @@ const max_drills = 200
 data Drill { position: Position }
 
 // What only a tutor may do.
-pub type QuizStep = save(drill: Name) | forget(drill: Name)
+pub type QuizStep =
+  | save(drill: Name)
+  | forget(drill: Name)
+  | ask(drill: Name, is_mirrored: Bool)
+  | reveal_answers
 
 pub fn State.quiz(edit self, step: QuizStep) {
+  if @is_asking and step is not :reveal_answers { fail Refusal.question_open }
   match step {
     :save(drill) => @save(drill)
     :forget(drill) => @forget(drill)
+    :ask(drill, is_mirrored) => @ask(drill, is_mirrored)
+    :reveal_answers => @reveal_answers()
   }
 }
 
@@ -27,4 +34,24 @@ fn State.save(edit self, drill: Name) {
 fn State.forget(edit self, drill: Name) {
   if not @drills.has(drill) { fail Refusal.unknown_drill }
   @drills.remove(drill)
+}
+
+// ## Questions
+
+// A question has a board of its own, so nobody has been sent that board's FITS.
+fn State.ask(edit self, drill: Name, is_mirrored: Bool) {
+  saved = @drills.get(drill) else fail Refusal.unknown_drill
+  position = if is_mirrored { saved.position.mirrored() } else { saved.position }
+  if not @calls.all().values().any(call => judge.fits(position, call.conditions)) {
+    fail Refusal.nothing_fits
+  }
+
+  @publish(position)
+  @is_asking = true
+}
+
+fn State.reveal_answers(edit self) {
+  if not @is_asking { fail Refusal.no_question }
+  @is_asking = false
+  @publish(@board.position)
 }

@@ -12,3 +12,6 @@ pub type Refusal =
   | unknown_board    // That board wasn't sent on this connection, or it was too long ago.
   | call_changed     // The tutor has defined that call since that board.
   | unknown_drill    // No drill has exactly that name.
+  | nothing_fits     // No call fits that drill, so it has no right answer.
+  | question_open    // That has to wait until the answers have been revealed.
+  | no_question      // There's nothing to reveal.

@@ -33,6 +33,8 @@ pub fn parse(line: [u8]) -> Request {
     "SAVE" => Name.of(arguments.trim()).map(drill => :quiz(:save(drill)))
     "FORGET" => Name.of(arguments.trim()).map(drill => :quiz(:forget(drill)))
     "DRILLS" => if arguments.is_blank() { :list_drills } else { none }
+    "ASK" => parse_ask(arguments)
+    "REVEAL" => if arguments.is_blank() { :quiz(:reveal_answers) } else { none }
     else => fail Refusal.unknown_command
   }
 
@@ -82,6 +84,14 @@ fn parse_label(arguments: Str) -> Request? {
   :teach(
     :label(try parse_spelling(phrase), try parse_language(language), try parse_phrase(try label))
   )
+}
+
+fn parse_ask(arguments: Str) -> Request? {
+  match arguments.words().list() {
+    [drill] => :quiz(:ask(try Name.of(drill), false))
+    [drill, how] if how.lower_ascii() == "mirrored" => :quiz(:ask(try Name.of(drill), true))
+    else => none
+  }
 }
 
 fn parse_phrase(text: Str) -> Phrase? { Phrase.of(unicode.trim(text)) }

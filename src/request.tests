@@ -49,10 +49,13 @@ test "width still counts in the rest of a request" {
 test "a drill's name has the form of a learner's" {
   expect parse("save  Müller-2 ") == :quiz(:save("Müller-2"))
   name = each("", "a b", "a\tb", "a|b", "a".repeat(65))
-  expect parse("{each("SAVE", "FORGET")} {name}") fails Refusal.bad_arguments
+  expect parse("{each("SAVE", "FORGET", "ASK")} {name}") fails Refusal.bad_arguments
 }
 
-expect parse("DRILLS all") fails Refusal.bad_arguments
+expect parse("ask Press MIRRORED") == :quiz(:ask("Press", true))
+expect parse("ASK mirrored") == :quiz(:ask("mirrored", false))
+expect parse("ASK press mirrored mirrored") fails Refusal.bad_arguments
+expect parse("{each("DRILLS", "REVEAL")} all") fails Refusal.bad_arguments
 
 test "no line causes a panic" (arguments: List<u8>) {
   verb = each(
@@ -66,6 +69,7 @@ test "no line causes a panic" (arguments: List<u8>) {
     "DROP ",
     "SHOUT 1 ",
     "SAVE ",
+    "ASK ",
   )
   _ = parse(concat([verb, arguments])) catch _ { return }
 }

@@ -30,6 +30,7 @@ pub type State {
   pub readonly shouts: store.Table<Int, Shout> = store.Table(),  // numbered from 1
   pub readonly shout_count: Int = 0,
   drills: store.Table<Name, Drill> = store.Table(),
+  pub readonly is_asking: Bool = false,  // The board is an open question.
 }
 
 pub State is store.Tables {
@@ -129,18 +130,22 @@ pub spec fn State.follows(self, earlier: State) -> Bool {
 pub type Rearrangement = move(List<(Piece, Point)>) | mirror | reset
 
 pub fn State.rearrange(edit self, rearrangement: Rearrangement) {
-  // It makes the next board, and leaves the calls, the labels and the shouts alone.
+  // Unless a question is open, it makes the next board. It leaves everything else alone.
+  claim succeeds == not old @is_asking
   claim identical(self, State { ..old self, board: @board })
-  claim @board.number == old @board.number + 1
-  claim match rearrangement {
-    :move(moves) => every piece: Piece {
-      @board.position.point_of(piece)
-        == destination(moves, piece, (old @board).position.point_of(piece))
+  claim if succeeds { @board.number == old @board.number + 1 }
+  claim if succeeds {
+    match rearrangement {
+      :move(moves) => every piece: Piece {
+        @board.position.point_of(piece)
+          == destination(moves, piece, (old @board).position.point_of(piece))
+      }
+      :mirror => are_mirrored((old @board).position, @board.position)
+      :reset => @board.position == pitch.kickoff()
     }
-    :mirror => are_mirrored((old @board).position, @board.position)
-    :reset => @board.position == pitch.kickoff()
   }
 
+  if @is_asking { fail Refusal.question_open }
   var position = copy @board.position
   match rearrangement {
     :move(moves) => for (piece, to) in moves { position.place(piece, to) }
@@ -171,8 +176,9 @@ pub type Teaching =
 // This makes a new board too, since each board lists the calls that fit.
 pub fn State.teach(edit self, teaching: Teaching) {
   // It moves nobody, and changes only the call that it names.
-  claim @board.number == old @board.number + 1 and @board.position == (old @board).position
-  claim identical(@shouts, old @shouts) and @shout_count == old @shout_count
+  claim if not old @is_asking { @board.number == old @board.number + 1 }
+  claim @board.position == (old @board).position
+  claim identical(self, State { ..old self, board: @board, calls: @calls, labels: @labels })
   claim if succeeds {
     match teaching {
       :define(phrase, conditions) => is_defined(old self, self, phrase, conditions)
@@ -182,15 +188,17 @@ pub fn State.teach(edit self, teaching: Teaching) {
     }
   }
 
-  // It's only refused for a call that doesn't exist, or for lack of room.
-  claim succeeds == match teaching {
-    :define(phrase, _) => (old @calls).has(key_of(phrase)) or (old @calls).size() < 200
-    :label(phrase, language, _) => (old @calls).has(key_of(phrase))
-      and ((old @labels).has((key_of(phrase), language))
-        or (old @labels).count_under(key_of(phrase)) < 100)
-    :drop(phrase) => (old @calls).has(key_of(phrase))
-  }
+  // It's only refused during a question, for a call that doesn't exist, or for lack of room.
+  claim succeeds
+    == (not old @is_asking and match teaching {
+      :define(phrase, _) => (old @calls).has(key_of(phrase)) or (old @calls).size() < 200
+      :label(phrase, language, _) => (old @calls).has(key_of(phrase))
+        and ((old @labels).has((key_of(phrase), language))
+          or (old @labels).count_under(key_of(phrase)) < 100)
+      :drop(phrase) => (old @calls).has(key_of(phrase))
+    })
 
+  if @is_asking { fail Refusal.question_open }
   @publish(@board.position)
   match teaching {
     :define(phrase, conditions) => @define(phrase, conditions)

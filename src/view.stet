@@ -8,22 +8,29 @@ import ./words { Language }
 
 pub fn board_lines(state: State, language: Language) -> List<Text> {
   // Whatever the language, these spell out the saved board.
-  claim result.size == 3
+  claim result.size == if state.is_asking { 2 } else { 3 }
   claim result[0]
     == "BOARD " + signed_decimal(state.board.number) + " " + spelled_position(state.board.position)
-  claim result[1] == "MARKS" + spelled_marks(measure.survey(state.board.position))
+  claim result[1]
+    == if state.is_asking {
+      question_line(state)
+    } else {
+      "MARKS" + spelled_marks(measure.survey(state.board.position))
+    }
 
   // FITS has the label of each call that fits, and nothing else.
   spec labels = state.fitting_calls().map(call => state.label(call.phrase, language))
-  claim result[2] == if labels.size == 0 { "FITS" } else { "FITS " + labels.join(" | ") }
+  claim if not state.is_asking {
+    result[2] == if labels.size == 0 { "FITS" } else { "FITS " + labels.join(" | ") }
+  }
 
   board = state.board
-  [
-    "BOARD {board.number} {position_text(board.position)}",
-    marks_line("MARKS", measure.survey(board.position)),
-    fits_line(state, language),
-  ]
+  heading = "BOARD {board.number} {position_text(board.position)}"
+  if state.is_asking { return [heading, question_line(state)] }
+  [heading, marks_line("MARKS", measure.survey(board.position)), fits_line(state, language)]
 }
+
+pub fn question_line(state: State) -> Text { "QUESTION {state.board.number} 0" }
 
 // Returns the verdicts that came after the first `count`, which the client has had.
 pub fn verdicts_after(state: State, count: Int, language: Language) -> List<Text> {
