@@ -2,7 +2,7 @@
 import random
 import tasks
 import server/scenarios {
-  checkpoint, close, power_loss, send_sigterm, set_disk_fault, start, wait, write_bytes,
+  checkpoint, close, kill, power_loss, send_sigterm, set_disk_fault, start, wait, write_bytes,
 }
 import ./conditions
 import ./drills { scatter }
@@ -757,6 +757,120 @@ test "a drill is asked as it was last saved, if a call fits it the way round tha
     expect send("tess", "ASK x mirrored")[1].contains(" h10=10,-3 ")
     teach("REVEAL")
     expect send("tess", "ASK x") == ["ERR nothing_fits"]
+  })
+}
+
+// ## Answers
+
+// Asks `press`, which Ana answers rightly and Ken wrongly.
+fn answer_press() {
+  ask_press()
+  expect send("Ana", "SHOUT 32 man of") == ["ERR unknown_call"]
+  expect send("Ana", "SHOUT 32 Man on!") == ["OK noted", "QUESTION 32 1"]
+  expect_all_get(["tess", "Ken"], ["QUESTION 32 1"])
+  expect send("Ken", "SHOUT 32 time") == ["OK noted", "QUESTION 32 2"]
+  expect_all_get(["tess", "Ana"], ["QUESTION 32 2"])
+}
+
+// Kills the server, and has the three rejoin. Returns the board's lines that Ana gets.
+fn restart_lesson() -> List<Text> {
+  kill()
+  for name in ["tess", "Ken", "Ana"] { close(name) }
+
+  start([])
+  _ = join("tess")
+  teach("TUTOR {token}")
+  _ = join("Ken", "ja")
+  join("Ana", "es")
+}
+
+fn verdicts_in(lines: [Text]) -> List<Text> { lines.filter(line => line.starts_with("VERDICT ")) }
+
+test "a name has one answer over all connections, and only an earlier board's verdict is shown" {
+  with_server(() => {
+    answer_press()
+    expect send("other", "JOIN Ana pt") == ["OK", "BOARD 32 {pressed}", "QUESTION 32 2"]
+    expect send("other", "SHOUT 32 go back") == ["ERR already_answered"]
+    expect send("other", "SHOUT 32 go") == ["ERR unknown_call"]
+    expect send("other", "SHOUT 29 time") == ["ERR unknown_board"]
+
+    reasons: List<Text> = ["AT {kickoff}", "BECAUSE h9=carrier a9=distant"]
+    expect send("Ken", "SHOUT 29 time")
+      == ["OK right", "VERDICT 29 Ken right time | time"] + reasons
+    expect receive("Ana") == ["VERDICT 29 Ken right time | ¡solo!"] + reasons
+
+    // Names match exactly, and a tutor may answer too.
+    _ = join("ana")
+    expect send("ana", "SHOUT 32 time") == ["OK noted", "QUESTION 32 3"]
+    expect send("tess", "SHOUT 32 time").last_items(2) == ["OK noted", "QUESTION 32 4"]
+  })
+}
+
+test "answers outlast a kill, and everyone gets their verdicts at the reveal" {
+  with_server(() => {
+    answer_press()
+    expect restart_lesson() == ["BOARD 32 {pressed}", "QUESTION 32 2"]
+    expect send("Ken", "SHOUT 32 man on") == ["ERR already_answered"]
+
+    teach("REVEAL")
+    reasons: List<Text> = ["AT {pressed}", "BECAUSE h9=carrier a9=pressing"]
+    expect receive("Ana")
+      == ["VERDICT 32 Ana right man on | ¡te llegan!"]
+        + reasons
+        + ["VERDICT 32 Ken wrong time | ¡solo!"]
+        + reasons
+        + [
+          "BOARD 33 {pressed}",
+          "MARKS h1=open h2=open h3=open h4=open h5=open h6=open h7=open h8=open h9=carrier "
+            + "h10=open h11=open a9=pressing",
+          "FITS ¡atrás! | ¡te llegan! | ¡a tu izquierda!",
+        ]
+    expect verdicts_in(receive("Ken")).size == 2
+
+    // A late shout is judged at once.
+    expect send("Ken", "SHOUT 32 man on")[0] == "OK right"
+    expect receive("Ana") == ["VERDICT 32 Ken right man on | ¡te llegan!"] + reasons
+    expect send("tess", "REVEAL").last() == "ERR no_question"
+  })
+}
+
+// Follows board 33 with a mirrored question, and then one that nobody answers, to end on board 37.
+fn ask_kickoff_twice() {
+  teach("ASK kickoff mirrored")
+  board = receive("Ana").last_items(2)[0]
+  expect board.starts_with("BOARD 34 ") and board.contains(" h10=10,-3 ")
+  expect send("Ken", "SHOUT 34 on your right").has("OK noted")
+  expect send("Ana", "SHOUT 34 on your left").has("OK noted")
+  teach("REVEAL")
+  lines = receive("Ana")
+  expect verdicts_in(lines) == [
+    "VERDICT 34 Ken right on your right | ¡a tu derecha!",
+    "VERDICT 34 Ana wrong on your left | ¡a tu izquierda!",
+  ]
+  expect lines[6] == board.replace("BOARD 34", "BOARD 35")
+  expect lines[8] == "FITS ¡a tu derecha! | ¡solo!"
+
+  teach("ASK kickoff")
+  expect receive("Ana") == ["BOARD 36 {kickoff}", "QUESTION 36 0"]
+  teach("REVEAL")
+  expect receive("Ana")[0] == "BOARD 37 {kickoff}"
+}
+
+test "a mirrored question leaves its drill alone, and verdicts come in the order of answering" {
+  with_server(() => {
+    answer_press()
+    teach("REVEAL")
+    ask_kickoff_twice()
+  })
+}
+
+test "a late shout for one question isn't an answer to the next" {
+  with_server(() => {
+    ask_press()
+    for line in ["REVEAL", "ASK press"] { teach(line) }
+    _ = receive("Ana")
+    expect send("Ana", "SHOUT 32 time")[0] == "OK wrong"
+    expect send("Ana", "SHOUT 34 man on") == ["OK noted", "QUESTION 34 1"]
   })
 }
 

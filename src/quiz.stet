@@ -5,6 +5,9 @@ const max_drills = 200
 
 data Drill { position: Position }
 
+// Turns are numbered from 1, in the order of answering.
+data Answer { turn: Int, phrase: Phrase, verdict: Verdict }
+
 // What only a tutor may do.
 pub type QuizStep =
   | save(drill: Name)
@@ -50,8 +53,28 @@ fn State.ask(edit self, drill: Name, is_mirrored: Bool) {
   @is_asking = true
 }
 
+pub fn State.is_question(self, board: Board) -> Bool {
+  @is_asking and board.number == @board.number
+}
+
+pub fn State.answer_count(self) -> Int { @answers.size() }
+
+fn State.note_answer(edit self, learner: Name, phrase: Phrase, verdict: Verdict) {
+  if @answers.has(learner) { fail Refusal.already_answered }
+  @answers.insert(learner, Answer { turn: @answers.size() + 1, phrase, verdict })
+}
+
+fn State.answers_in_order(self) -> List<(Name, Answer)> {
+  @answers.all().to_list().sorted_by(((_, answer)) => answer.turn)
+}
+
 fn State.reveal_answers(edit self) {
   if not @is_asking { fail Refusal.no_question }
+  for (learner, answer) in @answers_in_order() {
+    @announce(Shout { learner, phrase: answer.phrase, board: @board, verdict: answer.verdict })
+  }
+
+  @answers.clear()
   @is_asking = false
   @publish(@board.position)
 }

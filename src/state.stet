@@ -30,7 +30,8 @@ pub type State {
   pub readonly shouts: store.Table<Int, Shout> = store.Table(),  // numbered from 1
   pub readonly shout_count: Int = 0,
   drills: store.Table<Name, Drill> = store.Table(),
-  pub readonly is_asking: Bool = false,  // The board is an open question.
+  pub readonly is_asking: Bool = false,                // The board is an open question.
+  answers: store.Table<Name, Answer> = store.Table(),  // to that question
 }
 
 pub State is store.Tables {
@@ -114,15 +115,18 @@ spec fn State.has_latest_shouts(self) -> Bool {
   }
 }
 
-// A call that dates from the earlier state's board, or before it, had the same conditions then.
+// A board is a question always or never. A call that dates from the earlier state's board, or
+// before it, had the same conditions then.
 pub spec fn State.follows(self, earlier: State) -> Bool {
-  @board.number >= earlier.board.number and every key: Text {
-    if @calls.row(key) is some(call) and call.since <= earlier.board.number {
-      earlier.calls.row(key) is some(was)
-        and was.conditions == call.conditions
-        and was.since == call.since
+  @board.number >= earlier.board.number
+    and (@board.number > earlier.board.number or @is_asking == earlier.is_asking)
+    and every key: Text {
+      if @calls.row(key) is some(call) and call.since <= earlier.board.number {
+        earlier.calls.row(key) is some(was)
+          and was.conditions == call.conditions
+          and was.since == call.since
+      }
     }
-  }
 }
 
 // ## The board
@@ -420,31 +424,46 @@ spec fn State.is_nearest_variety(self, key: Text, tag: Language, language: Langu
 // ## Shouts
 
 // Judges what a learner shouted against the board that they saw, and keeps it for everyone to see.
-pub fn State.shout(edit self, learner: Name, seen: Board, phrase: Spelling) -> Verdict {
-  // The current board plays no part, and the call is no newer than the board that was seen.
-  claim succeeds == ((old @calls).get(key_of(phrase)) is some(known) and known.since <= seen.number)
-  claim if succeeds {
-    (old @calls).get(key_of(phrase)) is some(known)
-      and result == judge.verdict(seen.position, known.conditions)
-  }
+// If it answers the open question, the verdict waits for the reveal, and this returns none.
+pub fn State.shout(edit self, learner: Name, seen: Board, phrase: Spelling) -> Verdict? {
+  spec is_answer = old @is_asking and seen.number == old @board.number
+  spec call_known = (old @calls).get(key_of(phrase))
+
+  // The current position plays no part, and the call is no newer than the board that was seen.
+  claim succeeds
+    == (call_known is some(known)
+      and known.since <= seen.number
+      and not (is_answer and (old @answers).has(learner)))
 
   // What's kept for everyone is that same board and verdict, under the next number.
-  claim if succeeds {
-    @shout_count == old @shout_count + 1
-      and @calls.row(key_of(phrase)) is some(known)
+  claim if succeeds and not is_answer {
+    call_known is some(known)
+      and result is some(given)
+      and given == judge.verdict(seen.position, known.conditions)
+      and @shout_count == old @shout_count + 1
       and @shouts.row(@shout_count)
-        == Shout { learner, phrase: known.phrase, board: seen, verdict: result }
+        == Shout { learner, phrase: known.phrase, board: seen, verdict: given }
   }
 
-  // It leaves the board, the calls and the labels alone.
-  claim identical(self, State { ..old self, shouts: @shouts, shout_count: @shout_count })
+  // It leaves everything else alone.
+  claim if not is_answer {
+    identical(self, State { ..old self, shouts: @shouts, shout_count: @shout_count })
+  }
 
   call = @calls.get(key_of(phrase)) else fail Refusal.unknown_call
   if call.since > seen.number { fail Refusal.call_changed }
   verdict = judge.verdict(seen.position, call.conditions)
+  if @is_question(seen) {
+    @note_answer(learner, call.phrase, verdict)
+    return none
+  }
 
-  @shout_count += 1
-  @shouts.insert(@shout_count, Shout { learner, phrase: call.phrase, board: seen, verdict })
-  @shouts.remove(@shout_count - shouts_kept)
+  @announce(Shout { learner, phrase: call.phrase, board: seen, verdict })
   verdict
+}
+
+fn State.announce(edit self, take shout: Shout) {
+  @shout_count += 1
+  @shouts.insert(@shout_count, shout)
+  @shouts.remove(@shout_count - shouts_kept)
 }

@@ -31,6 +31,7 @@ type Session {
   is_tutor: Bool = false,
   screen: Screen = Screen(),
   shouts_heard: Int,
+  answers_counted: Int = 0,
 }
 
 pub fn handle_connection(edit connection: listener.Connection, tutors: config.Tokens) {
@@ -103,7 +104,9 @@ fn Session.next_line(edit self, edit connection: listener.Connection) -> List<u8
 }
 
 fn Session.is_behind(self, state: State) -> Bool {
-  state.board.number != @screen.latest() or state.shout_count != @shouts_heard
+  state.board.number != @screen.latest()
+    or state.shout_count != @shouts_heard
+    or state.answer_count() != @answers_counted
 }
 
 // Returns the lines that the client has yet to be sent.
@@ -111,21 +114,34 @@ fn Session.catch_up(edit self, state: State) -> List<Text> {
   // A board is recorded exactly when its lines are returned, and no verdict is skipped or repeated.
   spec verdicts = view.verdicts_after(state, old @shouts_heard, old @language)
   claim if state.board.number == (old @screen).latest() {
-    result == verdicts and identical(@screen, old @screen)
+    identical(@screen, old @screen)
+      and if state.answer_count() == old @answers_counted {
+        result == verdicts
+      } else {
+        result == verdicts + [view.question_line(state)]
+      }
   } else {
     result == verdicts + view.board_lines(state, @language)
       and @screen.has_added(old @screen, state.board)
   }
 
-  claim identical(self, Session { ..old self, screen: @screen, shouts_heard: state.shout_count })
+  claim identical(self, Session {
+    ..old self,
+    screen: @screen,
+    shouts_heard: state.shout_count,
+    answers_counted: state.answer_count(),
+  })
 
   var lines = view.verdicts_after(state, @shouts_heard, @language)
   @shouts_heard = state.shout_count
   if state.board.number != @screen.latest() {
     @screen.show(state.board)
     lines.append(view.board_lines(state, @language))
+  } else if state.answer_count() != @answers_counted {
+    lines.push(view.question_line(state))
   }
 
+  @answers_counted = state.answer_count()
   lines
 }
 
@@ -136,12 +152,17 @@ fn Session.run(edit self, command: Request, socket: net.Conn, tutors: config.Tok
     command is :shout(named, _) and (old @screen).find(named) is some(shown) and judged == shown
   }
 
-  // The shouter is told the verdict that was kept for everyone.
+  // The shouter is told the verdict that was kept for everyone, unless it waits for the reveal.
   claim if succeeds and command is :shout(_, words) {
     any State.shout(_, learner, _, phrase) returned verdict {
       learner == @name
         and phrase == words
-        and result == [if verdict.is_right { "OK right" } else { "OK wrong" }]
+        and result == [
+          match verdict {
+            some(given) => if given.is_right { "OK right" } else { "OK wrong" }
+            none => "OK noted"
+          },
+        ]
     }
   }
 
@@ -174,7 +195,7 @@ fn Session.run(edit self, command: Request, socket: net.Conn, tutors: config.Tok
     :shout(number, phrase) => {
       seen = @screen.find(number) else fail Refusal.unknown_board
       verdict = database.change(rules.no_caller(), (state, _) => state.shout(@name, seen, phrase))
-      return ["OK {view.outcome(verdict)}"]
+      return [if verdict is some(given) { "OK {view.outcome(given)}" } else { "OK noted" }]
     }
     :list_calls => return view.call_lines(database.state(), @language) + ["OK"]
     :tutor(token) => match auth_throttle.verify_token_text(socket, token, tutors) {

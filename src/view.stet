@@ -30,7 +30,9 @@ pub fn board_lines(state: State, language: Language) -> List<Text> {
   [heading, marks_line("MARKS", measure.survey(board.position)), fits_line(state, language)]
 }
 
-pub fn question_line(state: State) -> Text { "QUESTION {state.board.number} 0" }
+pub fn question_line(state: State) -> Text {
+  "QUESTION {state.board.number} {state.answer_count()}"
+}
 
 // Returns the verdicts that came after the first `count`, which the client has had.
 pub fn verdicts_after(state: State, count: Int, language: Language) -> List<Text> {

@@ -11,19 +11,19 @@ pub proof fn following_carries_on(first: State, second: State, third: State) {
   claim if second.follows(first) and third.follows(second) { third.follows(first) }
 }
 
-// Nothing calls this. `shown` is the state whose board the learner was sent.
+// Nothing calls this. `shown` is the state whose board the learner was sent, with its FITS.
 pub fn shout_agrees_with_fits(
   shown: State,
   edit now: State,
   learner: Name,
   phrase: Spelling,
 ) -> ProofOnly<Bool> fails nothing {
-  proved require shown.is_valid() and now.follows(shown)
+  proved require shown.is_valid() and not shown.is_asking and now.follows(shown)
   claim result
 
   key = key_of(phrase)
   is_listed = shown.fitting_calls().any(call => key_of(call.phrase) == key)
   is_unchanged = shown.calls.get(key) is some(was) and now.calls.get(key)?.since == was.since
   verdict = now.shout(learner, shown.board, phrase) catch _ { return proof_only(not is_unchanged) }
-  proof_only(is_unchanged and verdict.is_right == is_listed)
+  proof_only(is_unchanged and verdict?.is_right == is_listed)
 }
