@@ -1,6 +1,6 @@
 # Pitch Calls Practice Board
 
-A TCP server that shares one soccer tactics board, for teaching the calls that teammates shout. A tutor defines calls such as *man on* in terms of pressure, open passing lanes and offside. Everyone drags the players and the ball, and sees which calls fit, labeled in their own language. A learner answers in the club's language, and everyone sees the verdict and the players who decided it.
+A TCP server that shares one soccer tactics board, for teaching the calls that teammates shout. A tutor defines calls such as *man on* in terms of pressure, open passing lanes and offside. Everyone drags the players and the ball, and sees which calls fit, labeled in their own language. A learner answers in the club's language, and everyone sees the verdict and the players who decided it. The tutor can also save positions as drills, ask them as questions with the answer hidden, and have the server keep score.
 
 ## Running it
 
@@ -8,7 +8,7 @@ A TCP server that shares one soccer tactics board, for teaching the calls that t
     export TOKEN=$(python3 -c 'import secrets; print(secrets.token_hex(16))')
     TUTORS=tess:$TOKEN tmp/main --listen 127.0.0.1:7400 &
 
-TUTORS lists each tutor's `name:token`, with commas between them. The board and the calls are saved in ./data, or in the folder that DATA names. Anyone who can reach the port can join, and nothing is encrypted, so keep it on the club's own network.
+TUTORS lists each tutor's `name:token`, with commas between them. The board, the calls, the drills, the scores and any open question are saved in ./data, or in the folder that DATA names. Anyone who can reach the port can join, and nothing is encrypted, so keep it on the club's own network.
 
 Once it's listening, load the sample lesson, which teaches seven English calls to speakers of Spanish, Portuguese and French:
 
@@ -32,6 +32,48 @@ Then join with `nc 127.0.0.1 7400`. Here `>` marks what you type, and `…` shor
     AT ball=0,0 h1=0,-50 h2=24,-32 … a11=24,16
     BECAUSE h9=carrier a9=pressing
 
+## Asking a question
+The tutor saves that position as a drill, and asks it. Ana and Ken each get one answer, and all that anyone sees of them before `REVEAL` is the count. This is the tutor's connection:
+
+    > SAVE press
+    OK
+    > ASK press
+    OK
+    BOARD 31 ball=0,0 h1=0,-50 h2=24,-32 … a11=24,16
+    QUESTION 31 0
+    QUESTION 31 1
+    QUESTION 31 2
+    > REVEAL
+    OK
+    VERDICT 31 Ana right man on | man on
+    AT ball=0,0 h1=0,-50 h2=24,-32 … a11=24,16
+    BECAUSE h9=carrier a9=pressing
+    VERDICT 31 Ken wrong time | time
+    AT ball=0,0 h1=0,-50 h2=24,-32 … a11=24,16
+    BECAUSE h9=carrier a9=pressing
+    BOARD 32 ball=0,0 h1=0,-50 h2=24,-32 … a11=24,16
+    MARKS h1=open h2=open … h9=carrier h10=open h11=open a9=pressing
+    FITS go back | man on | on your left
+    > SCORES
+    SCORE Ana 1 1
+    SCORE Ken 0 1
+    OK
+
+And this is Ana's, up to the reveal:
+
+    BOARD 31 ball=0,0 h1=0,-50 h2=24,-32 … a11=24,16
+    QUESTION 31 0
+    > SHOUT 31 Man on!
+    OK noted
+    QUESTION 31 1
+    > SHOUT 31 go back
+    ERR already_answered
+    QUESTION 31 2
+
+Any call that fits is a right answer. Until the reveal, a request that would change the board, the calls, the drills or the scores gets `question_open`. A shout for an earlier board is still judged at once, and isn't scored. So save the drills before the learners join, or they'll have seen each one's `FITS`.
+
+Names aren't checked, so **people with one name share an answer and a score.** Whoever answers first under it uses up the answer for them all. Up to 500 names can have a score or a waiting answer, and `CLEAR` makes room for more.
+
 ## The protocol
 Both sides send lines of UTF-8. Each request gets one `OK` or `ERR reason`, in order. src/refusal.stet explains the reasons, apart from `not_saved` and `maybe_saved`, which mean that the disk failed. A refused request changes nothing.
 
@@ -40,21 +82,28 @@ Both sides send lines of UTF-8. Each request gets one `OK` or `ERR reason`, in o
 | `JOIN name language` | Has to come first. The language is a tag, such as `es` or `pt-br` |
 | `MOVE piece x y …` | Moves one or more pieces at once: `ball`, `h1` to `h11`, or `a1` to `a11` |
 | `MIRROR`, `RESET` | Flips the pitch left to right, or sets it up for kickoff |
-| `SHOUT board phrase` | Answers for the board with that number, which is the one on your screen. The reply is `OK right` or `OK wrong` |
+| `SHOUT board phrase` | Answers for the board with that number, which is the one on your screen. The reply is `OK right` or `OK wrong`, or `OK noted` for an open question's board |
 | `CALLS` | Sends `CALL phrase = conditions \| label` for each call, and then `OK` |
+| `SCORES` | Sends `SCORE name right answered` for each name with a revealed answer, and then `OK` |
 | `TUTOR token` | Allows the requests below |
 | `DEFINE phrase = conditions` | Adds or replaces a call. The phrase is in the club's language |
 | `LABEL language phrase = label` | Gives a call its label in a language. One for `pt` also serves `pt-br`, unless that has its own. One for `pt-br` serves `pt` and `pt-pt` if they have nothing closer |
 | `DROP phrase` | Removes a call and its labels |
 | `SAVE drill`, `FORGET drill` | Keeps the current position under a name, replacing any drill that had it, or removes one. Learners are never sent the name |
 | `DRILLS` | Sends `DRILL name` for each, and then `OK` |
+| `ASK drill`, `ASK drill mirrored` | Opens a question, on a new board with that position or its mirror image. Some call has to fit it |
+| `REVEAL` | Closes the question, shows and scores its answers, and makes a new board with the same position |
+| `CLEAR` | Removes all the scores |
+
+Names of drills and learners match exactly, and are listed in byte order.
 
 The server also sends these, between replies:
 
 | Lines | When |
 |-|-|
-| `BOARD number positions`, `MARKS roles`, `FITS label \| …` | On joining, and after each change |
-| `VERDICT board name right\|wrong phrase \| label`, `AT positions`, `BECAUSE roles` | After anyone's shout |
+| `BOARD number positions`, `MARKS roles`, `FITS label \| …` | On joining, and with each new board |
+| `BOARD number positions`, `QUESTION board count` | In place of those, while a question is open. `QUESTION` comes again by itself when the count of answers rises |
+| `VERDICT board name right\|wrong phrase \| label`, `AT positions`, `BECAUSE roles` | After anyone's shout, and for each answer at the reveal |
 | `MISSED count` | If you fell over 1,000 verdicts behind |
 | `BYE reason` | Before it closes, for `full`, `line_too_long` or `shutting_down` |
 

@@ -689,7 +689,7 @@ test "only a tutor asks, and only a saved drill that some call fits" {
       expect send("tess", line) == [reply]
     }
 
-    for line in ["SAVE x", "FORGET press", "DRILLS", "ASK press", "REVEAL"] {
+    for line in ["SAVE x", "FORGET press", "DRILLS", "ASK press", "REVEAL", "CLEAR"] {
       expect send("Ana", line) == ["ERR tutor_only"]
     }
 
@@ -720,6 +720,7 @@ test "a question's board has no marks or calls, and nothing changes until it's r
       "ASK press",
       "ASK loose",
       "ASK nowhere",
+      "CLEAR",
     ] {
       expect send("tess", line) == ["ERR question_open"]
       expect send("Ana", line) == ["ERR tutor_only"]
@@ -849,6 +850,7 @@ fn ask_kickoff_twice() {
   ]
   expect lines[6] == board.replace("BOARD 34", "BOARD 35")
   expect lines[8] == "FITS ¡a tu derecha! | ¡solo!"
+  expect verdicts_in(receive("Ken")).size == 2
 
   teach("ASK kickoff")
   expect receive("Ana") == ["BOARD 36 {kickoff}", "QUESTION 36 0"]
@@ -871,6 +873,65 @@ test "a late shout for one question isn't an answer to the next" {
     _ = receive("Ana")
     expect send("Ana", "SHOUT 32 time")[0] == "OK wrong"
     expect send("Ana", "SHOUT 34 man on") == ["OK noted", "QUESTION 34 1"]
+  })
+}
+
+// ## Scores
+
+// Returns the SCORE lines that a newcomer gets.
+fn scores() -> List<Text> {
+  _ = join("scorer")
+  lines = send("scorer", "SCORES")
+  close("scorer")
+  expect lines.last() == "OK"
+  copy lines[..lines.size - 1]
+}
+
+test "scores only count answers, and only once they're revealed" {
+  with_server(() => {
+    answer_press()
+    expect send("Ken", "SHOUT 29 time")[0] == "OK right"
+    expect scores().is_empty()
+
+    _ = restart_lesson()
+    teach("REVEAL")
+    expect scores() == ["SCORE Ana 1 1", "SCORE Ken 0 1"]
+    expect send("Ken", "SHOUT 32 man on").has("OK right")
+    expect send("tess", "REVEAL").last() == "ERR no_question"
+    expect scores() == ["SCORE Ana 1 1", "SCORE Ken 0 1"]
+
+    ask_kickoff_twice()
+    expect scores() == ["SCORE Ana 1 2", "SCORE Ken 1 2"]
+  })
+}
+
+test "when 500 names have a score or an answer, only they can answer until the scores are cleared" {
+  set_time_limit(120s)
+  with_server(() => {
+    answer_press()
+    for line in ["REVEAL", "FORGET loose"] { teach(line) }
+    ask_kickoff_twice()
+    teach("ASK kickoff")
+    for i in 1..=499 {
+      lines = send("n{i}", "JOIN n{i} en\nSHOUT 38 time")
+      expect lines[3] == if i < 499 { "OK noted" } else { "ERR too_many" }
+      close("n{i}")
+    }
+
+    expect send("again", "JOIN n498 en\nSHOUT 38 time").last() == "ERR already_answered"
+    expect send("Ana", "SHOUT 38 time").last_items(2) == ["OK noted", "QUESTION 38 499"]
+    teach("REVEAL")
+    names = List.filled_by(498, i => "n{i + 1}") + ["Ana"]
+    expect verdicts_in(receive("Ken")) == names.map(name => "VERDICT 38 {name} right time | time")
+    expect scores().size == 500
+    expect scores()[..4] == ["SCORE Ana 2 3", "SCORE Ken 1 2", "SCORE n1 1 1", "SCORE n10 1 1"]
+
+    expect send("tess", "CLEAR") == ["OK"]
+    expect restart_lesson()[0] == "BOARD 39 {kickoff}"
+    expect scores().is_empty()
+    expect send("tess", "DRILLS") == ["DRILL kickoff", "DRILL press", "OK"]
+    teach("ASK kickoff")
+    expect send("n499", "JOIN n499 en\nSHOUT 40 time")[3] == "OK noted"
   })
 }
 

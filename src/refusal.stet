@@ -8,7 +8,7 @@ pub type Refusal =
   | try_later         // This address has tried too many wrong tokens.
   | tutor_only        // Only a tutor can ask for that.
   | unknown_call      // No call has those words in the club's language.
-  | too_many          // There's no room for another call, label of this call, or drill.
+  | too_many          // There's no room for another call, label of this call, drill or scored name.
   | unknown_board     // That board wasn't sent on this connection, or it was too long ago.
   | call_changed      // The tutor has defined that call since that board.
   | unknown_drill     // No drill has exactly that name.

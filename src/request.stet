@@ -15,6 +15,7 @@ pub type Request =
   | teach(Teaching)
   | quiz(QuizStep)
   | list_drills
+  | list_scores
 
 pub fn parse(line: [u8]) -> Request {
   (verb, rest) = line.trim().cut(' ')
@@ -35,6 +36,8 @@ pub fn parse(line: [u8]) -> Request {
     "DRILLS" => if arguments.is_blank() { :list_drills } else { none }
     "ASK" => parse_ask(arguments)
     "REVEAL" => if arguments.is_blank() { :quiz(:reveal_answers) } else { none }
+    "SCORES" => if arguments.is_blank() { :list_scores } else { none }
+    "CLEAR" => if arguments.is_blank() { :quiz(:clear_scores) } else { none }
     else => fail Refusal.unknown_command
   }
 

@@ -55,7 +55,7 @@ test "a drill's name has the form of a learner's" {
 expect parse("ask Press MIRRORED") == :quiz(:ask("Press", true))
 expect parse("ASK mirrored") == :quiz(:ask("mirrored", false))
 expect parse("ASK press mirrored mirrored") fails Refusal.bad_arguments
-expect parse("{each("DRILLS", "REVEAL")} all") fails Refusal.bad_arguments
+expect parse("{each("DRILLS", "REVEAL", "SCORES", "CLEAR")} all") fails Refusal.bad_arguments
 
 test "no line causes a panic" (arguments: List<u8>) {
   verb = each(

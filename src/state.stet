@@ -32,6 +32,7 @@ pub type State {
   drills: store.Table<Name, Drill> = store.Table(),
   pub readonly is_asking: Bool = false,                // The board is an open question.
   answers: store.Table<Name, Answer> = store.Table(),  // to that question
+  pub readonly scores: store.Table<Name, Score> = store.Table(),
 }
 
 pub State is store.Tables {

@@ -215,6 +215,7 @@ fn Session.run(edit self, command: Request, socket: net.Conn, tutors: config.Tok
       if not @is_tutor { fail Refusal.tutor_only }
       return view.drill_lines(database.state()) + ["OK"]
     }
+    :list_scores => return view.score_lines(database.state()) + ["OK"]
   }
 
   ["OK"]

@@ -100,6 +100,10 @@ pub fn call_lines(state: State, language: Language) -> List<Text> {
 
 pub fn drill_lines(state: State) -> List<Text> { state.drill_names().map(name => "DRILL {name}") }
 
+pub fn score_lines(state: State) -> List<Text> {
+  state.scores.all().to_list().map(((name, score)) => "SCORE {name} {score.right} {score.answered}")
+}
+
 fn fits_line(state: State, language: Language) -> Text {
   labels = state.fitting_calls().map(call => state.label(call.phrase, language))
   if labels.is_empty() { "FITS" } else { "FITS {labels.join(" | ")}" }
