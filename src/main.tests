@@ -935,6 +935,163 @@ test "when 500 names have a score or an answer, only they can answer until the s
   })
 }
 
+// ## Questions, with races and failures
+
+test "when one name answers on several connections at once, just one answer counts" {
+  with_server(() => {
+    ask_press()
+    _ = send("other", "JOIN Ana pt")
+    requests = [("Ana", "man on"), ("other", "time"), ("Ken", "time")]
+    noted = simulate(only: [], () => tasks.map(requests, ((name, call)) => {
+      lines = send(name, "SHOUT 32 {call}") + receive(name)
+      expect lines.has("OK noted") != lines.has("ERR already_answered")
+      expect lines.last_where(line => line.starts_with("QUESTION")) == "QUESTION 32 2"
+      lines.has("OK noted")
+    }))
+
+    expect noted[0] != noted[1] and noted[2]
+    teach("REVEAL")
+    expect scores() == ["SCORE Ana {if noted[0] { 1 } else { 0 }} 1", "SCORE Ken 0 1"]
+  })
+}
+
+test "a shout that races with two reveals is shown once, and scored just if it was noted" {
+  with_server(() => {
+    ask_press()
+    _ = join("tom")
+    expect send("tom", "TUTOR {token}") == ["OK"]
+    requests = [("Ana", "SHOUT 32 man on"), ("tess", "REVEAL"), ("tom", "REVEAL")]
+    heard = simulate(
+      only: [],
+      () => tasks.map(requests, ((name, line)) => send(name, line) + receive(name)),
+    )
+    expect heard[0].has("OK noted") != heard[0].has("OK right")
+    expect heard[1].has("ERR no_question") != heard[2].has("ERR no_question")
+    expect verdicts_in(receive("Ken")) == ["VERDICT 32 Ana right man on | man on"]
+    expect scores() == if heard[0].has("OK noted") { ["SCORE Ana 1 1"] } else { [] }
+  })
+}
+
+test "a move that races with a question comes before it or is refused" {
+  with_server(() => {
+    save_drills()
+    requests = [("Ana", "RESET"), ("tess", "ASK press")]
+    heard = simulate(only: [], () => tasks.map(requests, ((name, line)) => send(name, line)))
+    number = if heard[0].has("ERR question_open") { 32 } else { 33 }
+    expect receive("Ken").last_items(2) == ["BOARD {number} {pressed}", "QUESTION {number} 0"]
+  })
+}
+
+test "whatever fails, an answer that's sent again counts once, and a noted one stands" {
+  with_server(() => {
+    start_lesson()
+    for line in ["SAVE x", "ASK x"] { teach(line) }
+    _ = join("ana")
+    first = simulate(() => send("ana", "SHOUT 4 time"))
+
+    is_kept =
+      send("again", "JOIN ana en\nSHOUT 4 man on")[2..] == ["QUESTION 4 1", "ERR already_answered"]
+    expect is_kept or not first.has("OK noted")
+    expect not (is_kept and first.has("ERR not_saved"))
+    expect send("tom", "JOIN tom en\nTUTOR {token}\nREVEAL").last() == "FITS time"
+    expect scores() == [if is_kept { "SCORE ana 1 1" } else { "SCORE ana 0 1" }]
+  })
+}
+
+test "whatever fails, a reveal happens wholly or not at all, and scores an answer once" {
+  with_server(() => {
+    start_lesson()
+    for line in ["SAVE x", "ASK x"] { teach(line) }
+    expect send("ana", "JOIN ana en\nSHOUT 4 time").has("OK noted")
+    reply = simulate(() => send("tess", "REVEAL"))
+
+    if join("tom")[1] == "QUESTION 4 1" {
+      expect not reply.has("OK") and verdicts_in(reply + receive("ana")).is_empty()
+      expect scores().is_empty()
+      expect send("tom", "TUTOR {token}\nREVEAL").has("VERDICT 4 ana right time | time")
+    }
+
+    expect join("bo")[0] == "BOARD 5 {kickoff}"
+    expect scores() == ["SCORE ana 1 1"]
+  })
+}
+
+test "a reveal that can't be saved shows nothing, and an answer that can't isn't used up" {
+  with_server(() => {
+    ask_press()
+    expect send("Ken", "SHOUT 32 time")[0] == "OK noted"
+    for name in ["tess", "Ana"] { _ = receive(name) }
+
+    set_disk_fault(:full)
+    expect send("Ana", "SHOUT 32 time") == ["ERR not_saved"]
+    expect send("tess", "REVEAL") == ["ERR not_saved"]
+    expect send("Ana", "RESET") == ["ERR question_open"]
+    expect send("Ken", "SHOUT 32 time") == ["ERR already_answered"]
+
+    set_disk_fault(:ok)
+    wait(1m)
+    expect send("Ana", "SHOUT 32 man on") == ["OK noted", "QUESTION 32 2"]
+  })
+}
+
+test "nobody is told that he has answered while that answer could still be lost" {
+  with_server(() => {
+    ask_press()
+    _ = send("other", "JOIN Ana pt")
+    set_disk_fault(:slow(5s))
+    expect send("Ana", "SHOUT 32 man on").is_empty()
+    expect send("other", "SHOUT 32 time").is_empty()
+    wait(15s)
+    expect receive("other") == ["ERR already_answered", "QUESTION 32 1"]
+  })
+}
+
+test "a client that stops reading gets each question's verdicts, and then the latest question" {
+  with_server(() => {
+    start_lesson()
+    _ = join("slow")
+    teach("SAVE x")
+    for _ in 0..4 { _ = exchange("tess", "MIRROR\n".repeat(100)) }
+    for line in ["ASK x", "SHOUT 404 time", "REVEAL", "ASK x"] { _ = send("tess", line) }
+    expect send("tess", "SHOUT 406 man on") == ["OK noted", "QUESTION 406 1"]
+
+    lines = receive("slow")
+    expect verdicts_in(lines) == ["VERDICT 404 tess right time | time"]
+    expect lines.last_items(2) == ["BOARD 406 {kickoff}", "QUESTION 406 1"]
+  })
+}
+
+// Returns all that Ana and a newcomer are sent during a question, which is about the same position
+// each time. The drill's name, whether `time` fits, and what the two learners answer all vary.
+fn heard_before_reveal(drill: Str, time: Rule, calls: (Word, Word)) -> List<Text> {
+  send_sigterm()
+  start(["DATA=data/{drill}"])
+  start_lesson()
+  for line in ["DEFINE back = open", "DEFINE time = {time.text}", "SAVE {drill}", "ASK {drill}"] {
+    teach(line)
+  }
+
+  var heard = join("ana")
+  expect send("ken", "JOIN ken en\nSHOUT 6 {calls.0.name}").has("OK noted")
+  for line in ["SHOUT 6 {calls.1.name}", "SHOUT 6 time", "SCORES", "DRILLS", "REVEAL", "MIRROR"] {
+    heard.append(send("ana", line))
+  }
+
+  heard.append(join("bo"))
+  for name in ["tess", "ken", "ana", "bo"] { close(name) }
+
+  heard
+}
+
+test "before the reveal, what a learner is sent doesn't depend on what fits or was answered" {
+  with_server(() => {
+    time = each(Rule.free, Rule.pressed)
+    calls = (each(Word.back, Word.time), each(Word.back, Word.time))
+    expect heard_before_reveal("one", time, calls)
+      == heard_before_reveal("another", :free, (:time, :time))
+  })
+}
+
 // ## A whole lesson, against a model
 
 type Word = back | time | turn  // With only three, steps often name the same call.
