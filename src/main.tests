@@ -1241,3 +1241,175 @@ test "every line of a lesson matches the model, and each board's FITS agrees wit
     }
   })
 }
+
+// ## A lesson with questions, against a model
+
+type DrillName = one | two
+
+type QuizEvent =
+  | change(Step)
+  | save(DrillName)
+  | forget(DrillName)
+  | ask(DrillName, is_mirrored: Bool)
+  | answer(Tongue, Word)
+  | reveal_answers
+  | clear
+
+type ModelAnswer { learner: Tongue, word: Word, is_right: Bool }
+
+type Quiz {
+  lesson: Lesson = Lesson {},
+  drills: Map<DrillName, Position> = Map(),
+  waiting: List<ModelAnswer>? = none,  // while a question is open
+  revealed: List<ModelAnswer> = [],    // since the scores were cleared
+}
+
+fn Quiz.board_lines(self, tongue: Tongue) -> List<Text> {
+  lines = @lesson.board_lines(tongue)
+  answers = @waiting else return lines
+  [lines[0], "QUESTION {@lesson.board} {answers.size}"]
+}
+
+fn Quiz.verdict_lines(self, answer: ModelAnswer, tongue: Tongue) -> List<Text> {
+  outcome = if answer.is_right { "right" } else { "wrong" }
+  words = "{answer.word.name} | {@lesson.label(answer.word, tongue)}"
+  [
+    "VERDICT {@lesson.board} {answer.learner.name} {outcome} {words}",
+    "AT {pieces(@lesson.position)}",
+    "BECAUSE{roles(@lesson.verdict(@lesson.calls[answer.word].rule).marks)}",
+  ]
+}
+
+fn Quiz.score_lines(self) -> List<Text> {
+  Tongue.all.filter_map(learner => {
+    own = @revealed.filter(answer => answer.learner == learner)
+    if own.is_empty() { return none }
+    "SCORE {learner.name} {own.count(answer => answer.is_right)} {own.size}"
+  })
+}
+
+fn Quiz.request(self, event: QuizEvent) -> Text {
+  match event {
+    :change(step) => {
+      var lesson = copy @lesson
+      lesson.apply(step).0
+    }
+    :save(drill) => "SAVE {drill.name}"
+    :forget(drill) => "FORGET {drill.name}"
+    :ask(drill, is_mirrored) => "ASK {drill.name}{if is_mirrored { " mirrored" } else { "" }}"
+    :answer(_, word) => "SHOUT {@lesson.board} {word.name}"
+    :reveal_answers => "REVEAL"
+    :clear => "CLEAR"
+  }
+}
+
+// Takes a step in the model, and returns the reply that it should get.
+fn Quiz.apply(edit self, event: QuizEvent) -> Text {
+  match event {
+    :answer(learner, word) => {
+      edit answers = @waiting else panic("answers are only drawn during a question")
+      if not @lesson.calls.has(word) { return "ERR unknown_call" }
+      if answers.any(answer => answer.learner == learner) { return "ERR already_answered" }
+      answers.push(ModelAnswer { learner, word, is_right: @lesson.listed().has(word) })
+      return "OK noted"
+    }
+    :reveal_answers => {
+      @revealed.append(@waiting.take() else return "ERR no_question")
+      @lesson.board += 1
+    }
+    _ if @waiting is not none => return "ERR question_open"
+    :change(step) => if not @lesson.apply(step).1 { return "ERR unknown_call" }
+    :save(drill) => @drills[drill] = @lesson.position
+    :forget(drill) => if @drills.swap_remove(drill) is none { return "ERR unknown_drill" }
+    :ask(drill, is_mirrored) => {
+      var asked = Lesson { ..@lesson, position: @drills.get(drill) else return "ERR unknown_drill" }
+      if is_mirrored { _ = asked.apply(:mirror) }
+      if asked.listed().is_empty() { return "ERR nothing_fits" }
+      @lesson = Lesson { ..asked, board: @lesson.board + 1 }
+      @waiting = some([])
+    }
+    :clear => @revealed.clear()
+  }
+
+  "OK"
+}
+
+// Mostly draws what a class would do next, so that questions get asked, answered and revealed.
+fn draw_event(edit rng: random.Rng, is_asking: Bool) -> QuizEvent {
+  (drill, word) = (DrillName.all[rng.below(2)], Word.all[rng.below(3)])
+  (tongue, rule) = (Tongue.all[rng.below(2)], Rule.all[rng.below(3)])
+  if rng.below(4) > 0 {
+    if not is_asking { return :ask(drill, rng.below(2) == 0) }
+    return if rng.below(3) > 0 { :answer(tongue, word) } else { :reveal_answers }
+  }
+
+  events: List<QuizEvent> = [
+    :change(:scatter(u64(rng.below(1000)))),
+    :change(:mirror),
+    :change(:reset),
+    :change(:define(word, rule)),
+    :change(:label(word, tongue)),
+    :change(:drop(word)),
+    :save(drill),
+    :forget(drill),
+    :ask(drill, false),
+    :reveal_answers,
+    :clear,
+  ]
+  events[rng.below(events.size)]
+}
+
+fn join_quiz(quiz: Quiz) {
+  for tongue in Tongue.all {
+    expect join(tongue.name, tongue.name) == quiz.board_lines(tongue)
+  }
+
+  _ = join("tess")
+  expect send("tess", "TUTOR {token}") == ["OK"]
+}
+
+fn expect_event(edit quiz: Quiz, event: QuizEvent) {
+  before = copy quiz
+  sender = if event is :answer(learner, _) { learner.name } else { "tess" }
+  lines = send(sender, quiz.request(event))
+  expect lines[0] == quiz.apply(event)
+
+  shown = if event is :reveal_answers { before.waiting else [] } else { [] }
+  for tongue in Tongue.all {
+    var news = shown.flat_map(answer => before.verdict_lines(answer, tongue))
+    if quiz.lesson.board != before.lesson.board { news.append(quiz.board_lines(tongue)) }
+    if lines[0] == "OK noted" { news.push(quiz.board_lines(tongue)[1]) }
+    expect news == if sender == tongue.name { copy lines[1..] } else { receive(tongue.name) }
+  }
+
+  expect send("tess", "SCORES").filter(line => not line.starts_with("QUESTION "))
+    == quiz.score_lines() + ["OK"]
+}
+
+test "every line of a lesson with questions matches the model, across power failures" (seed: u64) {
+  set_time_limit(120s)
+  with_server(() => {
+    var rng = random.new(seed), quiz = Quiz {}
+    join_quiz(quiz)
+    opening: List<QuizEvent> = [
+      :change(:define(:time, :free)),
+      :change(:define(:turn, :passing)),
+      :change(:define(:back, :pressed)),
+      :save(:one),
+      :change(:scatter(seed)),
+      :save(:two),
+    ]
+    for event in opening { expect_event(edit quiz, event) }
+
+    for _ in 0..25 {
+      expect_event(edit quiz, draw_event(edit rng, quiz.waiting is not none))
+      if rng.below(10) > 0 { continue }
+
+      power_loss()
+      for name in ["es", "ja", "tess"] { close(name) }
+
+      start([])
+      join_quiz(quiz)
+    }
+  })
+}
