@@ -1,15 +1,20 @@
 #!/usr/bin/env python3
-"""Runs the built server on real sockets: the sample lesson, a restart, and the largest sizes."""
+"""Runs the built server on real sockets: a lesson, a restart, an upgrade and the largest sizes."""
 import os
 import socket
 import subprocess
+import tarfile
 import time
 from concurrent.futures import ThreadPoolExecutor
 from pathlib import Path
 
 PORT = int(os.environ["PORT"])
 TOKEN = "0123456789abcdef0123"
+LONG_NAMES = [f"{i:064}" for i in range(500)]
 LESSON = Path(__file__).resolve().parent.parent / "lessons" / "english.txt"
+
+# The data folder that the last build without questions left, after it was given the sample lesson.
+OLD_FOLDER = Path(__file__).resolve().parent / "folders" / "before-questions.tar.xz"
 
 
 class Client:
@@ -18,7 +23,7 @@ class Client:
         self.lines = self.socket.makefile(encoding="utf-8")
         self.latest = {}  # The last line of each kind, without its first word.
         assert self.ask(f"JOIN {name} {language}") == "OK"
-        self.read_until("FITS")
+        self.read_until("FITS", "QUESTION")
 
     def read_until(self, *kinds):
         for line in self.lines:
@@ -34,6 +39,21 @@ class Client:
     def change(self, request):
         assert self.ask(request) == "OK", request
         self.read_until("FITS")
+
+    def collect(self, kind, end):
+        """Returns the lines of one kind, without their first word, up to a line of another."""
+        found = []
+        while self.read_until(kind, end).split()[0] == kind:
+            found.append(self.latest[kind])
+        return found
+
+    def list(self, request, kind):
+        self.socket.sendall(f"{request}\n".encode())
+        return self.collect(kind, "OK")
+
+    def leave(self):
+        self.lines.close()
+        self.socket.close()
 
     def board(self):
         return int(self.latest["BOARD"].split()[0])
@@ -80,6 +100,15 @@ def practice_after_a_restart():
         assert ana.ask(f"SHOUT {ana.board()} {call}") == "OK wrong"
 
 
+def open_an_old_folder():
+    ana = Client("Ana", "es")
+    assert ana.board() == 29 and "h9=carrier" in ana.latest["MARKS"]
+    assert ana.latest["FITS"] == "¡a tu izquierda! | ¡solo!"
+    tutor = sign_in_tutor()
+    assert tutor.list("DRILLS", "DRILL") == [] and tutor.list("SCORES", "SCORE") == []
+    assert tutor.ask("SAVE kickoff") == "OK" and tutor.ask("ASK kickoff") == "OK"
+
+
 def fill_the_calls():
     """200 calls with the most conditions, and the most labels on one, all as long as can be."""
     tutor = sign_in_tutor()
@@ -118,8 +147,42 @@ def drag_and_shout_in_a_crowd():
         assert len(set(pool.map(practice, learners))) == 1
 
 
+def fill_the_drills_and_answers():
+    """200 drills and 500 answers, with the longest names, to a question that 200 calls fit."""
+    tutor = sign_in_tutor()
+    for name in LONG_NAMES[:200]:
+        assert tutor.ask(f"SAVE {name}") == "OK"
+    assert tutor.ask("SAVE another") == "ERR too_many"
+    assert tutor.list("DRILLS", "DRILL") == LONG_NAMES[:200]
+    assert tutor.ask(f"ASK {LONG_NAMES[199]} mirrored") == "OK"
+    for name in LONG_NAMES[::-1] + ["another"]:
+        learner = Client(name, "en")
+        reply = learner.ask(f"SHOUT {learner.board()} {1:0120}")
+        assert reply == ("ERR too_many" if name == "another" else "OK noted")
+        learner.leave()
+
+
+def reveal_to_a_crowd():
+    """100 learners each get all 500 verdicts, with another variety's label."""
+    learners = [Client(f"p{i}", "x-" * 17 + "x") for i in range(100)]
+    tutor = sign_in_tutor()
+    assert tutor.latest["QUESTION"] == f"{tutor.board()} 500"
+    verdicts = [f"{tutor.board()} {name} right {1:0120} | {0:2>120}" for name in LONG_NAMES[::-1]]
+    assert tutor.ask("REVEAL") == "OK"
+    for learner in learners:
+        assert learner.collect("VERDICT", "FITS") == verdicts
+    assert tutor.list("SCORES", "SCORE") == [f"{name} 1 1" for name in LONG_NAMES]
+    assert tutor.ask("CLEAR") == "OK" and tutor.list("SCORES", "SCORE") == []
+
+
+with tarfile.open(OLD_FOLDER) as archive:
+    archive.extractall("old")
+
 with_server("lesson", teach_the_lesson)
 with_server("lesson", practice_after_a_restart)
+with_server("old", open_an_old_folder)
 with_server("full", fill_the_calls)
 with_server("full", use_the_longest_call_at_full_width)
 with_server("full", drag_and_shout_in_a_crowd)
+with_server("full", fill_the_drills_and_answers)
+with_server("full", reveal_to_a_crowd)
