@@ -125,13 +125,17 @@ Proved, for every position and every saved state:
 - **Mirroring** the pitch, and swapping `left` and `right` in a call, changes neither its verdict nor the players that the verdict points out. It doesn't change the board's marks either.
 - **Every language gets the same positions.** `BOARD` spells out the saved board's number and all 23 pieces, and `AT` those of the board that was judged. `MARKS` and `BECAUSE` spell out the roles that were worked out. None of the four depends on the language.
 - **A shout is judged against the board that it names,** from those recorded for its connection. A board is recorded exactly when its lines are made, and those are handed to the connection before another request is read.
-- **Everyone's verdict is the shouter's.** The outcome in the reply, its board and its players are saved together, and stay as they are until there are 1,000 newer verdicts. Each time that a client is brought up to date, it gets the lines of every saved verdict since the last time, in order, and a count of any that are gone. That it's brought up to date promptly, and that the lines arrive, is only tested.
+- **Everyone's verdict is the shouter's.** Unless the shout answers a question, the outcome in the reply, its board and its players are saved together, and stay as they are until there are 1,000 newer verdicts. Each time that a client is brought up to date, it gets the lines of every saved verdict since the last time, in order, and a count of any that are gone. That it's brought up to date promptly, and that the lines arrive, is only tested.
 - **`FITS` agrees with the verdicts.** It has the label of each call that fits, and of no other. A shout for that board is then right if its call was listed and wrong if it wasn't, whatever has been moved, defined or dropped since. Once its board has been found, the saved state refuses it just when the call doesn't exist, or its conditions are newer than the board. This is proved for one change, and to carry on from each to the next, starting from an empty data folder. Finding a call by its words is only tested.
 - **A learner gets the label closest to his language,** and never another language's. It's his own tag's, or else its longest shortening's. Failing that, it's that of the tag that shares the most leading parts with his, and after a tie the first in ASCII order. He gets the club's words only if no label's tag has his first part. That's the label in `FITS` and `VERDICT`. That `CALLS` has it too is only tested.
 - **Who has the ball, and who is offside,** are exactly as "Defining a call" says, for both teams. Whether a call fits, even one about offside, is only tested.
 - **A verdict points out the carrier first, and neither it nor `MARKS` gives anyone a false role.** For example, a `covered` player is an onside teammate whose lane is blocked, and a `blocking` one can cut out a pass to an onside teammate. Of `pressing` it's only proved that he's an opponent, and of `distant` that he isn't the carrier. Measuring a lane, finding the offside line and choosing whom to point out are only tested.
-- **A request changes just what it names.** `MOVE` puts each piece where its last move says and leaves the rest, `MIRROR` flips every piece, and `RESET` gives the kickoff. None of them touches the calls or the labels, and `SHOUT` touches neither those nor the board. `DEFINE`, `LABEL` and `DROP` move nobody and change only their own call or label, and a drop takes the call's labels with it. The saved state only refuses one of these for a call that doesn't exist, or at the limits on calls and labels. A request only counts as a success once the store has accepted its change.
-- **Only a tutor changes the calls.** That happens only after the library has accepted a token that was sent on the same connection. Handling `TUTOR` saves nothing, and doesn't keep the token or send it back.
+- **A request changes just what it names.** `MOVE` puts each piece where its last move says and leaves the rest, `MIRROR` flips every piece, and `RESET` gives the kickoff. None of them touches the calls or the labels, and `SHOUT` touches neither those nor the board. `DEFINE`, `LABEL` and `DROP` move nobody and change only their own call or label, and a drop takes the call's labels with it. The saved state only refuses one of these for a call that doesn't exist, at the limits on calls and labels, or because a question is open. A request only counts as a success once the store has accepted its change.
+- **A question's lines give nothing away.** They spell out its position, its number and the count of answers, and depend on nothing else. An answer's reply is `OK noted` whatever its verdict, and whether it's refused doesn't depend on any verdict. Until the reveal, no verdict for that board is saved for showing, and the board, the calls, the scores and the answers so far stay as they are. Those are also checked on every change. That no other line gives it away is only tested.
+- **Each name gets one answer, with the verdict of an ordinary shout.** The saved state refuses it just for a shout's usual reasons, if that name has answered, or if it would be the 501st name. `REVEAL` turns each answer into a saved verdict under the question's board, in the order of answering, and makes the next board with the same position. That the 1,000 verdicts that are kept have room for them all is only tested.
+- **A score is the total of the revealed answers.** A change that closes a question adds each waiting answer to its own name's score, once, and leaves none waiting. `CLEAR` removes every score, and no other request touches one. The `SCORE` lines spell out the saved scores.
+- **`SAVE` and `FORGET` change only their own drill,** and `ASK` puts that drill or its mirror image on the next board, and leaves it as it was. The saved state refuses these just during a question, for a missing drill, for a 201st, or if no call fits. What `DRILLS` lists is only tested.
+- **Only a tutor changes the calls or the drills, lists the drills, asks, reveals or clears.** That happens only after the library has accepted a token that was sent on the same connection. Handling `TUTOR` saves nothing, and doesn't keep the token or send it back.
 - **A board's number is never used for another position,** or for other calls or labels. That's also checked on every change, as are the date of a call's conditions and that a saved verdict isn't altered.
 
 For every request, these are only tested: reading it from its line, passing a valid one on to the saved state, turning a failure into `ERR`, and sending the reply. The proofs take the libraries' word for the store, the token check and the sockets.
@@ -139,7 +143,10 @@ For every request, these are only tested: reading it from its line, passing a va
 The rest is only tested:
 - Pressure, lanes, directions, `MARKS` and the players of right and wrong verdicts are compared with a plain model, src/model.tests, for both teams and for calls of several conditions.
 - Generated lessons run on the whole server, and each line that two learners get is compared with a model, including a shout of every call for every board.
+- So do lessons with questions, through power failures, with the scores compared after each step.
 - Phrases match in any case, width, spacing and punctuation, in several alphabets, and differ if their letters do. A call of any size is found at either width, as is one under a key that an earlier build saved.
 - A confirmed `DEFINE`, `LABEL` or `DROP` survives crashes, power failures and a failing disk, and a `MOVE` survives a power failure. A refused request changes nothing.
+- An answer counts once and a reveal is all or nothing, through crashes, power failures and a failing disk, and when answers, moves and reveals race. Drills and cleared scores outlast a restart.
+- In a sample question, what a learner is sent before the reveal is the same whatever fits, whatever was answered and whatever the drill is called.
 - In a sample lesson, what a learner is sent is the same whatever the tutor's token is.
-- test/run.py runs the built server with 200 calls and 100 learners at once.
+- test/run.py runs the built server with 200 calls, 200 drills, 500 answers and 100 learners at once, and on a data folder from before there were questions.

@@ -23,6 +23,9 @@ claim never uses State.publish except [
   State.reveal_answers,
 ]
 
+claim never uses State.ask except [State.quiz]
+claim never uses State.reveal_answers except [State.quiz]
+
 data Options is cli.Cli {
   listen: net.Address,  // where clients connect
 }

@@ -20,6 +20,29 @@ pub type QuizStep =
   | clear_scores
 
 pub fn State.quiz(edit self, step: QuizStep) {
+  // It's refused for these reasons, and no others.
+  claim succeeds == match step {
+    :reveal_answers => old @is_asking
+    _ if old @is_asking => false
+    :save(drill) => (old @drills).has(drill) or (old @drills).size() < 200
+    :forget(drill) => (old @drills).has(drill)
+    :ask(drill, is_mirrored) => (old self).can_ask(drill, is_mirrored)
+    :clear_scores => true
+  }
+
+  // It changes just what it names.
+  claim if succeeds {
+    match step {
+      :save(drill) => @drills.row(drill)?.position == @board.position
+        and differs_only_at_drill(old self, self, drill)
+      :forget(drill) => @drills.row(drill) is none and differs_only_at_drill(old self, self, drill)
+      :ask(drill, is_mirrored) => is_asked(old self, self, drill, is_mirrored)
+      :reveal_answers => is_revealed(old self, self)
+      :clear_scores => identical(self, State { ..old self, scores: @scores })
+        and every learner: Name { @scores.row(learner) is none }
+    }
+  }
+
   if @is_asking and step is not :reveal_answers { fail Refusal.question_open }
   match step {
     :save(drill) => @save(drill)
@@ -44,6 +67,11 @@ fn State.forget(edit self, drill: Name) {
   @drills.remove(drill)
 }
 
+spec fn differs_only_at_drill(before: State, after: State, drill: Name) -> Bool {
+  after.drills.differs_only_at(before.drills, drill)
+    and identical(after, State { ..before, drills: after.drills })
+}
+
 // ## Questions
 
 // A question has a board of its own, so nobody has been sent that board's FITS.
@@ -58,9 +86,28 @@ fn State.ask(edit self, drill: Name, is_mirrored: Bool) {
   @is_asking = true
 }
 
-pub fn State.is_question(self, board: Board) -> Bool {
-  @is_asking and board.number == @board.number
+spec fn State.can_ask(self, drill: Name, is_mirrored: Bool) -> Bool {
+  saved = @drills.row(drill) else return false
+  position = if is_mirrored { saved.position.mirrored() } else { saved.position }
+  any key: Text {
+    @calls.row(key) is some(call) and judge.fits(position, call.conditions)
+  }
 }
+
+spec fn is_asked(before: State, after: State, drill: Name, is_mirrored: Bool) -> Bool {
+  identical(after, State { ..before, board: after.board, is_asking: true })
+    and after.board.number == before.board.number + 1
+    and before.drills.row(drill) is some(saved)
+    and if is_mirrored {
+      are_mirrored(saved.position, after.board.position)
+    } else {
+      after.board.position == saved.position
+    }
+}
+
+// ## Answers
+
+fn State.is_question(self, board: Board) -> Bool { @is_asking and board.number == @board.number }
 
 pub fn State.answer_count(self) -> Int { @answers.size() }
 
@@ -70,13 +117,55 @@ fn State.note_answer(edit self, learner: Name, phrase: Phrase, verdict: Verdict)
   @answers.insert(learner, Answer { turn: @answers.size() + 1, phrase, verdict })
 }
 
+// It's his first answer, and there's room for his name.
+spec fn State.may_answer(self, learner: Name) -> Bool {
+  unscored = @answers.entries().count(((name, _)) => not @scores.has(name))
+  not @answers.has(learner) and (@scores.has(learner) or @scores.size() + unscored < 500)
+}
+
+// Answers only wait during a question, and the next turn comes after all of theirs.
+spec fn State.has_valid_answers(self) -> Bool {
+  every learner: Name {
+    if @answers.row(learner) is some(answer) { @is_asking and answer.turn <= @answers.size() }
+  }
+}
+
 fn State.answers_in_order(self) -> List<(Name, Answer)> {
+  claim result.size == @answers.size()
+  claim every (learner, answer) in result { identical(@answers.row(learner), some(answer)) }
+  claim every learner: Name {
+    if @answers.has(learner) { result.any(row => row.0 == learner) }
+  }
+
+  claim every j in 0..result.size {
+    every i in 0..j {
+      result[i].0 != result[j].0 and result[i].1.turn <= result[j].1.turn
+    }
+  }
+
   @answers.all().to_list().sorted_by(((_, answer)) => answer.turn)
 }
 
 fn State.reveal_answers(edit self) {
+  claim succeeds == old @is_asking
+  claim if succeeds { is_revealed(old self, self) }
+
   if not @is_asking { fail Refusal.no_question }
-  for (learner, answer) in @answers_in_order() {
+  answers = @answers_in_order()
+  for done, (learner, answer) in answers {
+    invariant @shout_count == old @shout_count + done
+    invariant every i in max(done - 1000, 0)..done {
+      is_verdict_of(@shouts.row(old @shout_count + 1 + i), answers[i], @board)
+    }
+
+    invariant every name: Name {
+      if answers[..done].any(row => row.0 == name) {
+        is_scored(old self, self, name)
+      } else {
+        @scores.row(name) == (old @scores).row(name)
+      }
+    }
+
     @announce(Shout { learner, phrase: answer.phrase, board: @board, verdict: answer.verdict })
     @add_to_score(learner, answer.verdict)
   }
@@ -84,6 +173,29 @@ fn State.reveal_answers(edit self) {
   @answers.clear()
   @is_asking = false
   @publish(@board.position)
+}
+
+// The answers become the next verdicts, of which 1,000 are kept, and each is scored.
+spec fn is_revealed(before: State, after: State) -> Bool {
+  answers = before.answers_in_order()
+  not after.is_asking
+    and after.board.number == before.board.number + 1
+    and after.board.position == before.board.position
+    and after.shout_count == before.shout_count + answers.size
+    and (every i in max(answers.size - 1000, 0)..answers.size {
+      is_verdict_of(after.shouts.row(before.shout_count + 1 + i), answers[i], before.board)
+    })
+    and (every learner: Name {
+      is_scored(before, after, learner) and not after.answers.has(learner)
+    })
+    and identical(after.calls, before.calls)
+    and identical(after.labels, before.labels)
+    and identical(after.drills, before.drills)
+}
+
+spec fn is_verdict_of(kept: Shout?, given: (Name, Answer), board: Board) -> Bool {
+  (learner, answer) = given
+  kept == Shout { learner, phrase: answer.phrase, board, verdict: answer.verdict }
 }
 
 // ## Scores
@@ -98,4 +210,24 @@ fn State.add_to_score(edit self, learner: Name, verdict: Verdict) {
   score.answered += 1
   if verdict.is_right { score.right += 1 }
   @scores.put(learner, score)
+}
+
+// His score has gained just the answer that was waiting, if he had one.
+spec fn is_scored(before: State, after: State, learner: Name) -> Bool {
+  was = before.scores.row(learner)
+  answer = before.answers.row(learner) else return after.scores.row(learner) == was
+  after.scores.row(learner) is some(now)
+    and now.answered == (was?.answered else 0) + 1
+    and now.right == (was?.right else 0) + (if answer.verdict.is_right { 1 } else { 0 })
+}
+
+// A change that closes a question scores its answers. Any other keeps all the scores, or none.
+spec fn State.keeps_score(self, before: State) -> Bool {
+  if before.is_asking and not @is_asking {
+    every learner: Name {
+      is_scored(before, self, learner) and not @answers.has(learner)
+    }
+  } else {
+    identical(@scores, before.scores) or every learner: Name { @scores.row(learner) is none }
+  }
 }

@@ -92,15 +92,37 @@ pub State is saved_state.Stored {
       tx.keeps_rule("a verdict stays as it was given until there are 1,000 newer", is_on_record)
     proved require kept_on_record
 
+    is_still_asking = before.is_asking and after.is_asking
+    is_held = not is_still_asking
+      or (after.board == before.board
+        and after.answers.all_changes(before.answers, (_, was, _) => was is none)
+        and after.scores.all_changes(before.scores, (_, _, _) => false))
+    kept_held = tx.keeps_rule(
+      "a question's board, its answers and the scores stand until the reveal",
+      is_held,
+    )
+    proved require kept_held
+
+    is_hidden = not after.is_asking
+      or after.shouts.all_changes(
+        before.shouts,
+        (_, _, now) => now?.board.number != after.board.number,
+      )
+    kept_hidden = tx.keeps_rule("no verdict is shown for an open question's board", is_hidden)
+    proved require kept_hidden
+
     // These carry a proof from one change to the next (src/proofs/state.stet).
     if not tx.skips_proof {
       proved require after.follows(before)
+      proved require after.keeps_score(before)
       proved require if before.is_valid() { after.is_valid() }
     }
   }
 }
 
-pub spec fn State.is_valid(self) -> Bool { @has_valid_calls() and @has_latest_shouts() }
+pub spec fn State.is_valid(self) -> Bool {
+  @has_valid_calls() and @has_latest_shouts() and @has_valid_answers()
+}
 
 // Each call is kept under its own key, and is no newer than the board.
 spec fn State.has_valid_calls(self) -> Bool {
@@ -434,7 +456,7 @@ pub fn State.shout(edit self, learner: Name, seen: Board, phrase: Spelling) -> V
   claim succeeds
     == (call_known is some(known)
       and known.since <= seen.number
-      and not (is_answer and (old @answers).has(learner)))
+      and (not is_answer or (old self).may_answer(learner)))
 
   // What's kept for everyone is that same board and verdict, under the next number.
   claim if succeeds and not is_answer {
@@ -446,7 +468,19 @@ pub fn State.shout(edit self, learner: Name, seen: Board, phrase: Spelling) -> V
         == Shout { learner, phrase: known.phrase, board: seen, verdict: given }
   }
 
+  // An answer gets the same verdict, which is only kept under its name, and takes the next turn.
+  claim if succeeds and is_answer {
+    result is none
+      and call_known is some(known)
+      and @answers.row(learner) is some(answer)
+      and answer.verdict == judge.verdict(seen.position, known.conditions)
+      and answer.phrase == known.phrase
+      and answer.turn == (old @answers).size() + 1
+      and @answers.differs_only_at(old @answers, learner)
+  }
+
   // It leaves everything else alone.
+  claim if is_answer { identical(self, State { ..old self, answers: @answers }) }
   claim if not is_answer {
     identical(self, State { ..old self, shouts: @shouts, shout_count: @shout_count })
   }

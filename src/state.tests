@@ -124,6 +124,10 @@ fn is_allowed(make_edit: fn(edit State)) -> Bool {
   var before = State {}
   before.teach(definition("time")) catch _ { panic("there's room for a call") }
   shout_time(edit before)
+  is_allowed_from(before, make_edit)
+}
+
+fn is_allowed_from(before: State, make_edit: fn(edit State)) -> Bool {
   var after = copy before, tx = saved_state.fake_tx("", Moment.epoch())
   make_edit(edit after)
   saved_state.run_rules(before, after, edit tx)
@@ -178,6 +182,43 @@ test "a verdict can't be changed or removed early, or be kept under a number tha
     state.shout_count = 1
   })
 }
+
+// Returns whether the rules allow an edit to a question on board 3, which has one answer.
+fn is_allowed_in_question(make_edit: fn(edit State)) -> Bool {
+  var before = State {}
+  {
+    before.teach(definition("time"))
+    for step in [QuizStep.save("x"), :ask("x", false)] { before.quiz(step) }
+  } catch _ {
+    panic("that call fits")
+  }
+
+  shout_time(edit before)
+  is_allowed_from(before, make_edit)
+}
+
+test "a question's board, its answers and the scores can't change until the reveal" {
+  expect is_allowed_in_question(state => state.note_answer("bo", "time", right) catch _ {
+    panic("there's room")
+  })
+
+  expect not is_allowed_in_question(state => state.publish(pitch.kickoff()))
+  expect not is_allowed_in_question(state => state.answers.remove("ana"))
+  expect not is_allowed_in_question(
+    state => _ = state.answers.update("ana", (edit answer) => answer.turn = 2)
+  )
+  expect not is_allowed_in_question(state => state.add_to_score("ana", right))
+}
+
+test "during a question, only another board's verdict can be shown" {
+  for number in [2, 3] {
+    board = Board { number, position: pitch.kickoff() }
+    shout = Shout { learner: "bo", phrase: "time", board, verdict: right }
+    expect is_allowed_in_question(state => state.announce(shout)) == (number == 2)
+  }
+}
+
+const right = Verdict { is_right: true, marks: [] }
 
 fn shout_time(edit state: State) {
   _ = state.shout("ana", state.board, "time") catch _ { panic("that's a call") }

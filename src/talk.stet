@@ -38,6 +38,10 @@ pub fn handle_connection(edit connection: listener.Connection, tutors: config.To
   // The calls are only changed once a tutor's token has been accepted on this connection.
   claim before State.teach(_, _) { auth_throttle.verify_token_text returned :valid(_) }
 
+  // The same goes for the drills and their names, asking, revealing and clearing.
+  claim before State.quiz(_, _) { auth_throttle.verify_token_text returned :valid(_) }
+  claim before State.drill_names(_) { auth_throttle.verify_token_text returned :valid(_) }
+
   // Nothing else records a board or writes its lines.
   claim never uses Screen.show except [Session.catch_up]
   claim never uses view.board_lines except [Session.catch_up]
@@ -169,8 +173,10 @@ fn Session.run(edit self, command: Request, socket: net.Conn, tutors: config.Tok
   // A request makes just the change that it asks for, and gets OK only once that's been saved.
   claim before State.rearrange(_, how) { command == :rearrange(how) }
   claim before State.teach(_, teaching) { command == :teach(teaching) }
+  claim before State.quiz(_, step) { command == :quiz(step) }
   claim if succeeds and command is :rearrange(_) { State.rearrange returned _ }
   claim if succeeds and command is :teach(_) { State.teach returned _ }
+  claim if succeeds and command is :quiz(_) { State.quiz returned _ }
   claim if succeeds { saved_state.Database.change never failed }
 
   // The token that's checked is the one that was sent.
@@ -185,9 +191,10 @@ fn Session.run(edit self, command: Request, socket: net.Conn, tutors: config.Tok
 
   claim identical(self, Session { ..old self, is_tutor: @is_tutor })
 
-  // Only a valid token makes a tutor, and only a tutor teaches.
+  // Only a valid token makes a tutor, and only a tutor teaches or sets questions.
   claim if @is_tutor and not old @is_tutor { auth_throttle.verify_token_text returned :valid(_) }
   claim if not old @is_tutor { State.teach never called }
+  claim if not old @is_tutor { State.quiz never called and State.drill_names never called }
 
   match command {
     :join(_, _) => fail Refusal.already_joined

@@ -31,6 +31,9 @@ pub fn board_lines(state: State, language: Language) -> List<Text> {
 }
 
 pub fn question_line(state: State) -> Text {
+  claim result
+    == "QUESTION " + signed_decimal(state.board.number) + " " + signed_decimal(state.answer_count())
+
   "QUESTION {state.board.number} {state.answer_count()}"
 }
 
@@ -101,6 +104,13 @@ pub fn call_lines(state: State, language: Language) -> List<Text> {
 pub fn drill_lines(state: State) -> List<Text> { state.drill_names().map(name => "DRILL {name}") }
 
 pub fn score_lines(state: State) -> List<Text> {
+  spec rows = state.scores.entries()
+  claim result.size == rows.size
+  claim every i, (name, score) in rows {
+    result[i]
+      == "SCORE " + name + " " + signed_decimal(score.right) + " " + signed_decimal(score.answered)
+  }
+
   state.scores.all().to_list().map(((name, score)) => "SCORE {name} {score.right} {score.answered}")
 }
 
@@ -150,4 +160,12 @@ pub proof fn boards_agree(state: State, one: Language, another: Language) {
 
 pub proof fn verdicts_agree(state: State, shout: Shout, one: Language, another: Language) {
   claim verdict_lines(state, shout, one)[1..] == verdict_lines(state, shout, another)[1..]
+}
+
+// ## A question's lines tell nothing of the calls, the drills or what was answered
+
+pub proof fn question_hides_the_rest(one: State, another: State, language: Language) {
+  require one.is_asking and another.is_asking
+  require one.board == another.board and one.answer_count() == another.answer_count()
+  claim board_lines(one, language) == board_lines(another, language)
 }
