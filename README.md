@@ -33,7 +33,7 @@ Then join with `nc 127.0.0.1 7400`. Here `>` marks what you type, and `…` shor
     BECAUSE h9=carrier a9=pressing
 
 ## Asking a question
-The tutor saves that position as a drill, and asks it. Ana and Ken each get one answer, and all that anyone sees of them before `REVEAL` is the count. This is the tutor's connection:
+The tutor saves that position as a drill, and asks it. Ana and Ken each get one answer, and all that anyone sees of them before `REVEAL` is the count. This is the tutor's connection, after `JOIN` and `TUTOR`:
 
     > SAVE press
     OK
