@@ -937,15 +937,22 @@ test "when 500 names have a score or an answer, only they can answer until the s
 
 // ## Questions, with races and failures
 
+// Opens a question on board 4, where only `time` fits. It's short, so a simulation gets more runs.
+fn ask_time() {
+  start_lesson()
+  for line in ["SAVE x", "ASK x"] { teach(line) }
+}
+
 test "when one name answers on several connections at once, just one answer counts" {
   with_server(() => {
-    ask_press()
+    ask_time()
+    for name in ["Ana", "Ken"] { _ = join(name) }
     _ = send("other", "JOIN Ana pt")
-    requests = [("Ana", "man on"), ("other", "time"), ("Ken", "time")]
+    requests = [("Ana", "time"), ("other", "man on"), ("Ken", "man on")]
     noted = simulate(only: [], () => tasks.map(requests, ((name, call)) => {
-      lines = send(name, "SHOUT 32 {call}") + receive(name)
+      lines = send(name, "SHOUT 4 {call}") + receive(name)
       expect lines.has("OK noted") != lines.has("ERR already_answered")
-      expect lines.last_where(line => line.starts_with("QUESTION")) == "QUESTION 32 2"
+      expect lines.last_where(line => line.starts_with("QUESTION")) == "QUESTION 4 2"
       lines.has("OK noted")
     }))
 
@@ -957,17 +964,18 @@ test "when one name answers on several connections at once, just one answer coun
 
 test "a shout that races with two reveals is shown once, and scored just if it was noted" {
   with_server(() => {
-    ask_press()
+    ask_time()
+    for name in ["Ana", "Ken"] { _ = join(name) }
     _ = join("tom")
     expect send("tom", "TUTOR {token}") == ["OK"]
-    requests = [("Ana", "SHOUT 32 man on"), ("tess", "REVEAL"), ("tom", "REVEAL")]
+    requests = [("Ana", "SHOUT 4 time"), ("tess", "REVEAL"), ("tom", "REVEAL")]
     heard = simulate(
       only: [],
       () => tasks.map(requests, ((name, line)) => send(name, line) + receive(name)),
     )
     expect heard[0].has("OK noted") != heard[0].has("OK right")
     expect heard[1].has("ERR no_question") != heard[2].has("ERR no_question")
-    expect verdicts_in(receive("Ken")) == ["VERDICT 32 Ana right man on | man on"]
+    expect verdicts_in(receive("Ken")) == ["VERDICT 4 Ana right time | time"]
     expect scores() == if heard[0].has("OK noted") { ["SCORE Ana 1 1"] } else { [] }
   })
 }
@@ -984,8 +992,7 @@ test "a move that races with a question comes before it or is refused" {
 
 test "whatever fails, an answer that's sent again counts once, and a noted one stands" {
   with_server(() => {
-    start_lesson()
-    for line in ["SAVE x", "ASK x"] { teach(line) }
+    ask_time()
     _ = join("ana")
     first = simulate(() => send("ana", "SHOUT 4 time"))
 
@@ -1000,8 +1007,7 @@ test "whatever fails, an answer that's sent again counts once, and a noted one s
 
 test "whatever fails, a reveal happens wholly or not at all, and scores an answer once" {
   with_server(() => {
-    start_lesson()
-    for line in ["SAVE x", "ASK x"] { teach(line) }
+    ask_time()
     expect send("ana", "JOIN ana en\nSHOUT 4 time").has("OK noted")
     reply = simulate(() => send("tess", "REVEAL"))
 
