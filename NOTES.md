@@ -1,7 +1,7 @@
 # Notes
 
 ## Open questions about the spec
-- **Should an earlier board with the question's position give its answer away?** A drill is saved from the shared board, so whoever was connected then saw its `FITS`. He can also shout for that board while the question is open, and everyone sees the verdict at once, with the same `AT`. The ticket asks for that, and rule 9 only covers the question's own board. For now, save drills before the learners join.
+- **What should `EXPLAIN` give for an open question's board?** The ticket lets anyone explain any board on his screen, and doesn't mention questions. But that would hand him the answer, unseen, against rule 9. So that one board gets `question_open` until the reveal, even from a tutor or someone who has answered.
 
 ## What must always hold
 1. My call is judged against the position that I had on screen, whatever has been dragged since.
@@ -16,6 +16,8 @@
 10. My first answer to a question counts exactly once, however I reconnect and whenever the server stops. My score is just the total of my revealed answers since it was last cleared.
 11. My answer gets the verdict that the same shout would get on that position with no question open, and at the reveal everyone sees it.
 12. Only a tutor saves, forgets, lists or asks a drill, reveals the answers or clears the scores. I'm never sent a drill's name. Once confirmed, drills, scores, an open question and its answers outlast a crash.
+13. An explanation lists exactly the calls that would be judged right if I shouted them for that board, with the same players, whatever has been dragged since. An open question's board isn't explained, because of rule 9.
+14. Asking for an explanation changes nothing, and nobody else is sent anything.
 
 ## Other rules that a user would notice
 - With no question open, the board shows the meanings that fit before a learner answers. The exercise is to shout the club's words for one.
@@ -24,13 +26,14 @@
 - The server won't start on a data folder in which two calls match each other, as an early build's `İleri` and `ileri` may, or its `ｔｉｍｅ` and `time`. It changes nothing, so `DROP` one with the build that saved them.
 - A shout that isn't one of the club's phrases gets `unknown_call`, even if its board listed a call that's since been dropped, and nobody else hears of it.
 - You get the label whose tag is closest to yours: `zh-hant-tw` tries that, then `zh-hant`, then `zh`. If there's none, you get another variety's, even in another script: of the tags with the same first part as yours, the one that shares the most leading parts, and after a tie the first in ASCII order. Parts only match whole, so `den` isn't a variety of `de`. Failing that, the call is shown in the club's words.
-- You can shout for any of the last 10,000 boards that your connection was sent, and for no other. So after reconnecting, use the new board.
+- You can shout for, or `EXPLAIN`, any of the last 10,000 boards that your connection was sent, and for no other. So after reconnecting, use the new board.
 - A shout gets `call_changed` if the call's conditions are newer than its board. Defining the same conditions again doesn't make them new, unless the call was dropped or had others in between.
 - The distances are 2 m for having the ball, 5 m for pressure unless the call gives a range, and 1.5 m for blocking a lane.
 - While the ball is loose, every call is wrong and no player is pointed out.
 - A right verdict points out the players behind all of its conditions, and a wrong one only those behind the conditions that failed. If nobody is in a condition's direction at all, it points out nobody but the carrier.
 - A slow client skips to the latest board, and is disconnected if its buffers are full and it reads nothing for a minute. A newcomer gets no earlier verdicts.
-- While a question is open, only a malformed request and `tutor_only` come before `question_open`. An answer gets a shout's usual refusals first, then `already_answered`, then `too_many`, and no refusal uses it up.
+- Rule 9 has a limit: it only covers the question's own board. A drill is saved from the shared board, so whoever was connected then saw its `FITS`. He can shout for that earlier board while the question is open, and everyone sees the verdict at once, with the same `AT`. He can also `EXPLAIN` it, which nobody else sees. To avoid that, save drills before the learners join.
+- While a question is open, only a malformed request, `tutor_only` and `EXPLAIN`'s `unknown_board` come before `question_open`. An answer gets a shout's usual refusals first, then `already_answered`, then `too_many`, and no refusal uses it up.
 - A tutor's shout for the question's board is an answer like any other. A question stays open when its tutor leaves.
 - Whoever isn't connected at the reveal is still scored, but isn't sent the verdicts later.
 - A drill is only a position, so it's asked with the calls of the day. `mirrored` may be in any case, and is a drill's name if it comes first.
