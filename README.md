@@ -31,6 +31,12 @@ Then join with `nc 127.0.0.1 7400`. Here `>` marks what you type, and `…` shor
     VERDICT 30 Ana right man on | ¡te llegan!
     AT ball=0,0 h1=0,-50 h2=24,-32 … a11=24,16
     BECAUSE h9=carrier a9=pressing
+    > EXPLAIN 29
+    WHY on your left | ¡a tu izquierda! | h9=carrier h10=open
+    WHY time | ¡solo! | h9=carrier a9=distant
+    OK
+
+`EXPLAIN` quietly tells you what you could have shouted for a board: the club's words, your label, and the players that `BECAUSE` would point out. It leaves out a call that's been dropped since that board, or whose conditions are newer.
 
 ## Asking a question
 The tutor saves that position as a drill, and asks it. Ana and Ken each get one answer, and all that anyone sees of them before `REVEAL` is the count. This is the tutor's connection, after `JOIN` and `TUTOR`:
@@ -70,7 +76,7 @@ And this is Ana's, up to the reveal:
     ERR already_answered
     QUESTION 31 2
 
-Any call that fits is a right answer. Until the reveal, a request that would change the board, the calls, the drills or the scores gets `question_open`. A shout for an earlier board is still judged at once, and isn't scored. So save the drills before the learners join, or they'll have seen each one's `FITS`.
+Any call that fits is a right answer. Until the reveal, a request that would change the board, the calls, the drills or the scores gets `question_open`, and so does `EXPLAIN` for the question's board. An earlier board is still explained, and a shout for one is still judged at once, and isn't scored. So save the drills before the learners join, or they'll have seen each one's `FITS`, and can `EXPLAIN` its board during the question.
 
 Names aren't checked, so **people with one name share an answer and a score.** Whoever answers first under it uses up the answer for them all. Up to 500 names can have a score or a waiting answer, and `CLEAR` makes room for more.
 
@@ -83,6 +89,7 @@ Both sides send lines of UTF-8. Each request gets one `OK` or `ERR reason`, in o
 | `MOVE piece x y …` | Moves one or more pieces at once: `ball`, `h1` to `h11`, or `a1` to `a11` |
 | `MIRROR`, `RESET` | Flips the pitch left to right, or sets it up for kickoff |
 | `SHOUT board phrase` | Answers for the board with that number, which is the one on your screen. The reply is `OK right` or `OK wrong`, or `OK noted` for an open question's board |
+| `EXPLAIN board` | Sends `WHY phrase \| label \| roles` for each call that would be right if you shouted it for that board, in the order of `CALLS`, and then `OK`. Nobody else is sent anything. An open question's board gets `question_open` |
 | `CALLS` | Sends `CALL phrase = conditions \| label` for each call, and then `OK` |
 | `SCORES` | Sends `SCORE name right answered` for each name with a revealed answer, and then `OK` |
 | `TUTOR token` | Allows the requests below |

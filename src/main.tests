@@ -1079,7 +1079,16 @@ fn heard_before_reveal(drill: Str, time: Rule, calls: (Word, Word)) -> List<Text
 
   var heard = join("ana")
   expect send("ken", "JOIN ken en\nSHOUT 6 {calls.0.name}").has("OK noted")
-  for line in ["SHOUT 6 {calls.1.name}", "SHOUT 6 time", "SCORES", "DRILLS", "REVEAL", "MIRROR"] {
+  for line in [
+    "EXPLAIN 6",
+    "SHOUT 6 {calls.1.name}",
+    "EXPLAIN 6",
+    "SHOUT 6 time",
+    "SCORES",
+    "DRILLS",
+    "REVEAL",
+    "MIRROR",
+  ] {
     heard.append(send("ana", line))
   }
 
@@ -1095,6 +1104,122 @@ test "before the reveal, what a learner is sent doesn't depend on what fits or w
     calls = (each(Word.back, Word.time), each(Word.back, Word.time))
     expect heard_before_reveal("one", time, calls)
       == heard_before_reveal("another", :free, (:time, :time))
+  })
+}
+
+// ## Explanations
+
+const kickoff_in_spanish: List<Text> = [
+  "WHY on your left | ¡a tu izquierda! | h9=carrier h10=open",
+  "WHY time | ¡solo! | h9=carrier a9=distant",
+  "OK",
+]
+
+const go_back_roles =
+  "h9=carrier a9=pressing h1=open h2=open h3=open h4=open h5=open h6=open h8=open"
+
+const pressed_in_spanish: List<Text> = [
+  "WHY go back | ¡atrás! | {go_back_roles}",
+  "WHY man on | ¡te llegan! | h9=carrier a9=pressing",
+  "WHY on your left | ¡a tu izquierda! | h9=carrier h10=open",
+  "OK",
+]
+
+// Has the tutor make a new board, which is all that anyone has been sent since the last one.
+fn show_board(line: Str, learners: [Str] = ["Ana", "Ken"]) {
+  for lines in [send("tess", line).split_off(1)] + learners.map(name => receive(name)) {
+    expect lines.map(sent => sent.cut(' ').0) == ["BOARD", "MARKS", "FITS"]
+  }
+}
+
+test "a learner is quietly told what he could have shouted, for any board that he was sent" {
+  with_server(() => {
+    start_sample_lesson()
+    _ = join("Ana", "es")
+    expect send("Ana", "EXPLAIN 29") == kickoff_in_spanish
+    expect_all_get(["tess", "Ken"], [])
+
+    show_board("MOVE a9 0 3")
+    expect send("Ken", "EXPLAIN 30") == [
+      "WHY go back | go back | {go_back_roles}",
+      "WHY man on | man on | h9=carrier a9=pressing",
+      "WHY on your left | on your left | h9=carrier h10=open",
+      "OK",
+    ]
+    expect send("Ana", "EXPLAIN 29") == kickoff_in_spanish
+
+    show_board("MIRROR")
+    expect send("Ana", "EXPLAIN 31") == [
+      "WHY go back | ¡atrás! | {go_back_roles}",
+      "WHY man on | ¡te llegan! | h9=carrier a9=pressing",
+      "WHY on your right | ¡a tu derecha! | h9=carrier h10=open",
+      "OK",
+    ]
+
+    show_board("MOVE ball 0 20")
+    expect send("Ana", "EXPLAIN 32") == ["OK"]
+
+    for line in ["EXPLAIN", "EXPLAIN last", "EXPLAIN 30 time"] {
+      expect send("Ana", line) == ["ERR bad_arguments"]
+    }
+
+    for number in [33, -1] {
+      expect send("Ana", "EXPLAIN {number}") == ["ERR unknown_board"]
+    }
+
+    _ = join("Zoe", "fr")
+    expect send("Zoe", "EXPLAIN 30") == ["ERR unknown_board"]
+    expect send("Zoe", "EXPLAIN 32") == ["OK"]
+
+    for line in [
+      "DEFINE man on = pressure within 4",
+      "DROP go back",
+      "LABEL es on your left = ¡izquierda!",
+    ] {
+      show_board(line, ["Ana", "Ken", "Zoe"])
+    }
+
+    expect send("Ana", "EXPLAIN 30")
+      == ["WHY on your left | ¡izquierda! | h9=carrier h10=open", "OK"]
+    expect send("Ana", "SCORES") == ["OK"]
+    expect_all_get(["tess", "Ken", "Zoe"], [])
+    expect join("bo")[0].starts_with("BOARD 35 ")
+  })
+}
+
+test "a call that's only retyped is still explained, but not one that's dropped and put back" {
+  with_server(() => {
+    start_lesson()
+    _ = join("ana")
+    teach("DEFINE Time! = no pressure within 8")
+    expect send("ana", "EXPLAIN 3")[3..] == ["WHY Time! | Time! | h9=carrier a9=distant", "OK"]
+
+    for line in ["DROP time", "DEFINE time = no pressure within 8"] { teach(line) }
+    _ = receive("ana")
+    expect send("ana", "EXPLAIN 3") == ["OK"]
+    expect send("ana", "EXPLAIN 6") == ["WHY time | time | h9=carrier a9=distant", "OK"]
+  })
+}
+
+test "a question's board isn't explained to anyone until the reveal, but earlier boards are" {
+  with_server(() => {
+    ask_press()
+    expect send("Ken", "SHOUT 32 time")[0] == "OK noted"
+    expect_all_get(["tess", "Ana"], ["QUESTION 32 1"])
+    for name in ["Ana", "Ken", "tess"] { expect send(name, "EXPLAIN 32") == ["ERR question_open"] }
+
+    expect send("Ana", "EXPLAIN 29") == kickoff_in_spanish
+    expect send("Ana", "EXPLAIN 30") == pressed_in_spanish
+    expect send("Ana", "EXPLAIN 33") == ["ERR unknown_board"]
+    expect send("Ana", "SHOUT 32 man on") == ["OK noted", "QUESTION 32 2"]
+
+    _ = restart_lesson()
+    expect send("Ana", "EXPLAIN 32") == ["ERR question_open"]
+
+    for line in ["REVEAL", "ASK kickoff"] { teach(line) }
+    _ = receive("Ana")
+    expect send("Ana", "EXPLAIN 32") == pressed_in_spanish
+    expect send("Ana", "EXPLAIN 34") == ["ERR question_open"]
   })
 }
 

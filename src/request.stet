@@ -10,6 +10,7 @@ pub type Request =
   | join(Name, Language)
   | rearrange(Rearrangement)
   | shout(board: Int, phrase: Spelling)
+  | explain(board: Int)
   | list_calls
   | tutor(token: Text)
   | teach(Teaching)
@@ -26,6 +27,7 @@ pub fn parse(line: [u8]) -> Request {
     "MIRROR" => if arguments.is_blank() { :rearrange(:mirror) } else { none }
     "RESET" => if arguments.is_blank() { :rearrange(:reset) } else { none }
     "SHOUT" => parse_shout(arguments)
+    "EXPLAIN" => arguments.trim().to_int().map(board => :explain(board))
     "CALLS" => if arguments.is_blank() { :list_calls } else { none }
     "TUTOR" => :tutor(arguments.trim())
     "DEFINE" => parse_define(arguments)

@@ -57,6 +57,13 @@ expect parse("ASK mirrored") == :quiz(:ask("mirrored", false))
 expect parse("ASK press mirrored mirrored") fails Refusal.bad_arguments
 expect parse("{each("DRILLS", "REVEAL", "SCORES", "CLEAR")} all") fails Refusal.bad_arguments
 
+expect parse(" explain  29 ") == :explain(29)
+
+test "an explanation takes one number, and nothing else" {
+  arguments = each("", "last", "30 time", "30 31", "30\t31", "3.0", "３０", "99999999999999999999")
+  expect parse("EXPLAIN {arguments}") fails Refusal.bad_arguments
+}
+
 test "no line causes a panic" (arguments: List<u8>) {
   verb = each(
     "",
@@ -68,6 +75,7 @@ test "no line causes a panic" (arguments: List<u8>) {
     "LABEL es a = ",
     "DROP ",
     "SHOUT 1 ",
+    "EXPLAIN ",
     "SAVE ",
     "ASK ",
   )

@@ -497,6 +497,15 @@ pub fn State.shout(edit self, learner: Name, seen: Board, phrase: Spelling) -> V
   verdict
 }
 
+// Returns the calls that would be right if they were shouted for a board that was seen. For an
+// open question's board, that would give the answer away.
+pub fn State.right_calls(self, seen: Board) -> List<Call> {
+  if @is_question(seen) { fail Refusal.question_open }
+  @calls.all().values().filter(call => {
+    call.since <= seen.number and judge.fits(seen.position, call.conditions)
+  })
+}
+
 fn State.announce(edit self, take shout: Shout) {
   @shout_count += 1
   @shouts.insert(@shout_count, shout)

@@ -204,6 +204,10 @@ fn Session.run(edit self, command: Request, socket: net.Conn, tutors: config.Tok
       verdict = database.change(rules.no_caller(), (state, _) => state.shout(@name, seen, phrase))
       return [if verdict is some(given) { "OK {view.outcome(given)}" } else { "OK noted" }]
     }
+    :explain(number) => {
+      seen = @screen.find(number) else fail Refusal.unknown_board
+      return view.why_lines(database.state(), seen, @language) + ["OK"]
+    }
     :list_calls => return view.call_lines(database.state(), @language) + ["OK"]
     :tutor(token) => match auth_throttle.verify_token_text(socket, token, tutors) {
       :valid(_) => @is_tutor = true

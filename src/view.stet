@@ -3,7 +3,7 @@ import ./conditions
 import ./judge { Verdict }
 import ./measure { Mark }
 import ./pitch { meters_text, spelled_meters, Player, Point, Position }
-import ./state { Shout, State }
+import ./state { Board, Call, Shout, State }
 import ./words { Language }
 
 pub fn board_lines(state: State, language: Language) -> List<Text> {
@@ -99,6 +99,15 @@ pub fn call_lines(state: State, language: Language) -> List<Text> {
   state.calls.all().values().map(call => {
     "CALL {call.phrase} = {conditions.text(call.conditions)} | {state.label(call.phrase, language)}"
   })
+}
+
+pub fn why_lines(state: State, seen: Board, language: Language) -> List<Text> {
+  state.right_calls(seen).map(call => why_line(state, seen, call, language))
+}
+
+fn why_line(state: State, seen: Board, call: Call, language: Language) -> Text {
+  heading = "WHY {call.phrase} | {state.label(call.phrase, language)} |"
+  marks_line(heading, judge.verdict(seen.position, call.conditions).marks)
 }
 
 pub fn drill_lines(state: State) -> List<Text> { state.drill_names().map(name => "DRILL {name}") }
