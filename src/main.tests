@@ -1223,6 +1223,41 @@ test "a question's board isn't explained to anyone until the reveal, but earlier
   })
 }
 
+const only_time: List<Text> = ["WHY time | time | h9=carrier a9=distant", "OK"]
+
+test "explanations that race with a drag and a shout are each for their own board" {
+  with_server(() => {
+    start_lesson()
+    for name in ["ana", "bo"] { _ = join(name) }
+    requests = [("ana", "EXPLAIN 3"), ("tess", "MOVE a9 0 2"), ("bo", "SHOUT 3 man on\nEXPLAIN 3")]
+    heard = simulate(
+      only: [],
+      () => tasks.map(requests, ((name, line)) => send(name, line) + receive(name)),
+    )
+    expect heard.map(lines => lines.count(line => line.starts_with("WHY "))) == [1, 0, 1]
+    for lines in [heard[0], heard[2]] { expect lines.join("\n").contains(only_time.join("\n")) }
+  })
+}
+
+test "a reveal that's still being saved, or can't be, doesn't let its board be explained" {
+  with_server(() => {
+    ask_time()
+    _ = join("ana")
+    set_disk_fault(:full)
+    expect send("tess", "REVEAL") == ["ERR not_saved"]
+    expect send("ana", "EXPLAIN 4") == ["ERR question_open"]
+
+    set_disk_fault(:ok)
+    wait(1m)
+    set_disk_fault(:slow(5s))
+    expect send("tess", "REVEAL").is_empty()
+    expect send("ana", "EXPLAIN 4") == ["ERR question_open"]
+    wait(15s)
+    expect receive("ana")[0] == "BOARD 5 {kickoff}"
+    expect send("ana", "EXPLAIN 4") == only_time
+  })
+}
+
 // ## A whole lesson, against a model
 
 type Word = back | time | turn  // With only three, steps often name the same call.
@@ -1307,6 +1342,17 @@ fn Lesson.board_lines(self, tongue: Tongue) -> List<Text> {
   ]
 }
 
+// A call is explained if it fitted the board that was shown, and has had the same rule ever since.
+fn Lesson.explanation(self, shown: Lesson, tongue: Tongue) -> List<Text> {
+  lines = shown.listed().filter_map(word => {
+    call = try @calls.get(word)
+    if call.since > shown.board { return none }
+    "WHY {word.name} | {@label(word, tongue)} |{roles(shown.verdict(call.rule).marks)}"
+  })
+
+  lines + ["OK"]
+}
+
 fn pieces(position: Position) -> Text {
   players = Player.all.map(player => " {player.name}={place(position.players[Int(player)])}")
   "ball={place(position.ball)}{players.join("")}"
@@ -1368,6 +1414,10 @@ test "every line of a lesson matches the model, and each board's FITS agrees wit
     }
 
     for board in shown {
+      for tongue in Tongue.all {
+        expect send(tongue.name, "EXPLAIN {board.board}") == lesson.explanation(board, tongue)
+      }
+
       for word in Word.all { expect_verdict(lesson, board, word) }
     }
   })
@@ -1409,6 +1459,11 @@ fn Quiz.verdict_lines(self, answer: ModelAnswer, tongue: Tongue) -> List<Text> {
     "AT {pieces(@lesson.position)}",
     "BECAUSE{roles(@lesson.verdict(@lesson.calls[answer.word].rule).marks)}",
   ]
+}
+
+fn Quiz.explanation(self, shown: Lesson, tongue: Tongue) -> List<Text> {
+  if @waiting is not none and shown.board == @lesson.board { return ["ERR question_open"] }
+  @lesson.explanation(shown, tongue)
 }
 
 fn Quiz.score_lines(self) -> List<Text> {
@@ -1511,6 +1566,8 @@ fn expect_event(edit quiz: Quiz, event: QuizEvent) {
     if quiz.lesson.board != before.lesson.board { news.append(quiz.board_lines(tongue)) }
     if lines[0] == "OK noted" { news.push(quiz.board_lines(tongue)[1]) }
     expect news == if sender == tongue.name { copy lines[1..] } else { receive(tongue.name) }
+    expect send(tongue.name, "EXPLAIN {before.lesson.board}")
+      == quiz.explanation(before.lesson, tongue)
   }
 
   expect send("tess", "SCORES").filter(line => not line.starts_with("QUESTION "))
