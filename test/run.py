@@ -147,6 +147,21 @@ def drag_and_shout_in_a_crowd():
         assert len(set(pool.map(practice, learners))) == 1
 
 
+def explain_to_a_crowd():
+    """100 learners each ask at once about a board that all 200 calls fit."""
+    learners = [Client(f"p{i}", "x-" * 17 + "x") for i in range(100)]
+    board = learners[0].board()
+    with ThreadPoolExecutor(len(learners)) as pool:
+        told = list(pool.map(lambda learner: learner.list(f"EXPLAIN {board}", "WHY"), learners))
+
+    calls = [call.split() for call in learners[0].list("CALLS", "CALL")]
+    assert len(calls) == 200 and learners[0].ask(f"SHOUT {board} {1:0120}") == "OK right"
+    learners[0].read_until("BECAUSE")
+    roles = learners[0].latest["BECAUSE"]  # The calls all have the same conditions.
+    for lines in told:
+        assert lines == [f"{call[0]} | {call[-1]} | {roles}" for call in calls]
+
+
 def fill_the_drills_and_answers():
     """200 drills and 500 answers, with the longest names, to a question that 200 calls fit."""
     tutor = sign_in_tutor()
@@ -184,5 +199,6 @@ with_server("old", open_an_old_folder)
 with_server("full", fill_the_calls)
 with_server("full", use_the_longest_call_at_full_width)
 with_server("full", drag_and_shout_in_a_crowd)
+with_server("full", explain_to_a_crowd)
 with_server("full", fill_the_drills_and_answers)
 with_server("full", reveal_to_a_crowd)
