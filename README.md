@@ -134,7 +134,8 @@ Proved, for every position and every saved state:
 - **A shout is judged against the board that it names,** from those recorded for its connection. A board is recorded exactly when its lines are made, and those are handed to the connection before another request is read.
 - **Everyone's verdict is the shouter's.** Unless the shout answers a question, the outcome in the reply, its board and its players are saved together, and stay as they are until there are 1,000 newer verdicts. Each time that a client is brought up to date, it gets the lines of every saved verdict since the last time, in order, and a count of any that are gone. That it's brought up to date promptly, and that the lines arrive, is only tested.
 - **`FITS` agrees with the verdicts.** It has the label of each call that fits, and of no other. A shout for that board is then right if its call was listed and wrong if it wasn't, whatever has been moved, defined or dropped since. Once its board has been found, the saved state refuses it just when the call doesn't exist, or its conditions are newer than the board. This is proved for one change, and to carry on from each to the next, starting from an empty data folder. Finding a call by its words is only tested.
-- **A learner gets the label closest to his language,** and never another language's. It's his own tag's, or else its longest shortening's. Failing that, it's that of the tag that shares the most leading parts with his, and after a tie the first in ASCII order. He gets the club's words only if no label's tag has his first part. That's the label in `FITS` and `VERDICT`. That `CALLS` has it too is only tested.
+- **`EXPLAIN` agrees with the verdicts.** It uses the board that it names, from those recorded for its connection. It lists a call just if a shout of it for that board would be right, and its `WHY` line spells out that call's phrase, the learner's label and that verdict's players. The saved state refuses it just for an open question's board. Handling it saves nothing. That it reads the latest saved calls, that they're in the order of `CALLS`, and that nobody else is sent anything are only tested.
+- **A learner gets the label closest to his language,** and never another language's. It's his own tag's, or else its longest shortening's. Failing that, it's that of the tag that shares the most leading parts with his, and after a tie the first in ASCII order. He gets the club's words only if no label's tag has his first part. That's the label in `FITS`, `VERDICT` and `WHY`. That `CALLS` has it too is only tested.
 - **Who has the ball, and who is offside,** are exactly as "Defining a call" says, for both teams. Whether a call fits, even one about offside, is only tested.
 - **A verdict points out the carrier first, and neither it nor `MARKS` gives anyone a false role.** For example, a `covered` player is an onside teammate whose lane is blocked, and a `blocking` one can cut out a pass to an onside teammate. Of `pressing` it's only proved that he's an opponent, and of `distant` that he isn't the carrier. Measuring a lane, finding the offside line and choosing whom to point out are only tested.
 - **A request changes just what it names.** `MOVE` puts each piece where its last move says and leaves the rest, `MIRROR` flips every piece, and `RESET` gives the kickoff. None of them touches the calls or the labels, and `SHOUT` touches neither those nor the board. `DEFINE`, `LABEL` and `DROP` move nobody and change only their own call or label, and a drop takes the call's labels with it. The saved state only refuses one of these for a call that doesn't exist, at the limits on calls and labels, or because a question is open. A request only counts as a success once the store has accepted its change.
@@ -149,11 +150,12 @@ For every request, these are only tested: reading it from its line, passing a va
 
 The rest is only tested:
 - Pressure, lanes, directions, `MARKS` and the players of right and wrong verdicts are compared with a plain model, src/model.tests, for both teams and for calls of several conditions.
-- Generated lessons run on the whole server, and each line that two learners get is compared with a model, including a shout of every call for every board.
-- So do lessons with questions, through power failures, with the scores compared after each step.
+- Generated lessons run on the whole server, and each line that two learners get is compared with a model, including an explanation and a shout of every call for every board.
+- So do lessons with questions, through power failures, with the scores and an explanation compared after each step.
 - Phrases match in any case, width, spacing and punctuation, in several alphabets, and differ if their letters do. A call of any size is found at either width, as is one under a key that an earlier build saved.
 - A confirmed `DEFINE`, `LABEL` or `DROP` survives crashes, power failures and a failing disk, and a `MOVE` survives a power failure. A refused request changes nothing.
 - An answer counts once and a reveal is all or nothing, through crashes, power failures and a failing disk, and when answers, moves and reveals race. Drills and cleared scores outlast a restart.
+- An explanation is unchanged by a drag or a shout that races with it, and a question's board is refused until its reveal is on disk.
 - In a sample question, what a learner is sent before the reveal is the same whatever fits, whatever was answered and whatever the drill is called.
 - In a sample lesson, what a learner is sent is the same whatever the tutor's token is.
 - test/run.py runs the built server with 200 calls, 200 drills, 500 answers and 100 learners at once, and on a data folder from before there were questions.

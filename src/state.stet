@@ -500,6 +500,31 @@ pub fn State.shout(edit self, learner: Name, seen: Board, phrase: Spelling) -> V
 // Returns the calls that would be right if they were shouted for a board that was seen. For an
 // open question's board, that would give the answer away.
 pub fn State.right_calls(self, seen: Board) -> List<Call> {
+  claim succeeds == not (@is_asking and seen.number == @board.number)
+
+  // They're in the order of their keys, and the current position plays no part.
+  spec known = @calls.entries().map(((_, call)) => call)
+  claim if succeeds {
+    result == known.filter(
+      call => call.since <= seen.number and judge.fits(seen.position, call.conditions)
+    )
+  }
+
+  claim if succeeds {
+    every call in result {
+      any key: Text { @calls.row(key) == call }
+    }
+  }
+
+  claim if succeeds {
+    every key: Text {
+      if @calls.row(key) is some(call) {
+        result.has(call)
+          == (call.since <= seen.number and judge.fits(seen.position, call.conditions))
+      }
+    }
+  }
+
   if @is_question(seen) { fail Refusal.question_open }
   @calls.all().values().filter(call => {
     call.since <= seen.number and judge.fits(seen.position, call.conditions)

@@ -170,6 +170,25 @@ fn Session.run(edit self, command: Request, socket: net.Conn, tutors: config.Tok
     }
   }
 
+  // An explanation is of the board that it names, in this client's language, and saves nothing.
+  claim if command is :explain(_) { saved_state.Database.change never called }
+  claim if command is :explain(named) {
+    if (old @screen).find(named) is some(shown) {
+      view.why_lines(seen: shown) called
+    } else {
+      fails
+    }
+  }
+
+  claim if succeeds and command is :explain(named) {
+    any view.why_lines(_, explained, language) returned lines {
+      (old @screen).find(named) is some(shown)
+        and explained == shown
+        and language == @language
+        and result == lines + ["OK"]
+    }
+  }
+
   // A request makes just the change that it asks for, and gets OK only once that's been saved.
   claim before State.rearrange(_, how) { command == :rearrange(how) }
   claim before State.teach(_, teaching) { command == :teach(teaching) }

@@ -102,6 +102,23 @@ pub fn call_lines(state: State, language: Language) -> List<Text> {
 }
 
 pub fn why_lines(state: State, seen: Board, language: Language) -> List<Text> {
+  // An open question's board is never explained, and any other always is.
+  claim fails == (state.is_asking and seen.number == state.board.number)
+
+  // They spell out each right call, in order, and only its label depends on the language.
+  claim if succeeds { result.size == state.right_calls(seen).size }
+  claim if succeeds {
+    every i, call in state.right_calls(seen) {
+      result[i]
+        == "WHY "
+          + call.phrase
+          + " | "
+          + state.label(call.phrase, language)
+          + " |"
+          + spelled_marks(judge.verdict(seen.position, call.conditions).marks)
+    }
+  }
+
   state.right_calls(seen).map(call => why_line(state, seen, call, language))
 }
 

@@ -27,3 +27,26 @@ pub fn shout_agrees_with_fits(
   verdict = now.shout(learner, shown.board, phrase) catch _ { return proof_only(not is_unchanged) }
   proof_only(is_unchanged and verdict?.is_right == is_listed)
 }
+
+// Nothing calls this. Whatever the words, they're explained just if shouting them would be right,
+// and then everyone would be shown that call, with the players that its WHY line has.
+pub fn explanation_agrees_with_shout(
+  edit now: State,
+  seen: Board,
+  learner: Name,
+  phrase: Spelling,
+) -> ProofOnly<Bool> fails nothing {
+  proved require now.is_valid() and not (now.is_asking and seen.number == now.board.number)
+  claim result
+
+  calls = now.right_calls(seen) catch _ { return proof_only(false) }
+  listed = calls.first_where(call => key_of(call.phrase) == key_of(phrase))
+  verdict = now.shout(learner, seen, phrase) catch _ { return proof_only(listed is none) }
+  given = verdict else return proof_only(false)
+  explained = listed else return proof_only(not given.is_right)
+  proof_only(
+    given.is_right
+      and given.marks == judge.verdict(seen.position, explained.conditions).marks
+      and now.shouts.get(now.shout_count)?.phrase == explained.phrase
+  )
+}
