@@ -128,27 +128,43 @@ A call fits when someone has the ball and all of its conditions hold. They're jo
 Two calls may share a label, since one word may translate both. But **a shared label doesn't tell a learner which call fits.** Each is judged by its own conditions, so he can see the label in `FITS`, shout the other call, and be marked wrong.
 
 ## What's proved and what's tested
-Proved, for every position and every saved state:
-- **Mirroring** the pitch, and swapping `left` and `right` in a call, changes neither its verdict nor the players that the verdict points out. It doesn't change the board's marks either.
-- **Every language gets the same positions.** `BOARD` spells out the saved board's number and all 23 pieces, and `AT` those of the board that was judged. `MARKS` and `BECAUSE` spell out the roles that were worked out. None of the four depends on the language.
-- **A shout is judged against the board that it names,** from those recorded for its connection. A board is recorded exactly when its lines are made, and those are handed to the connection before another request is read.
-- **Everyone's verdict is the shouter's.** Unless the shout answers a question, the outcome in the reply, its board and its players are saved together, and stay as they are until there are 1,000 newer verdicts. Each time that a client is brought up to date, it gets the lines of every saved verdict since the last time, in order, and a count of any that are gone. That it's brought up to date promptly, and that the lines arrive, is only tested.
-- **`FITS` agrees with the verdicts.** It has the label of each call that fits, and of no other. A shout for that board is then right if its call was listed and wrong if it wasn't, whatever has been moved, defined or dropped since. Once its board has been found, the saved state refuses it just when the call doesn't exist, or its conditions are newer than the board. This is proved for one change, and to carry on from each to the next, starting from an empty data folder. Finding a call by its words is only tested.
-- **`EXPLAIN` agrees with the verdicts.** It uses the board that it names, from those recorded for its connection. It lists a call just if a shout of it for that board would be right, and its `WHY` line spells out that call's phrase, the learner's label and that verdict's players. The saved state refuses it just for an open question's board. Handling it saves nothing. That it reads the latest saved calls, that they're in the order of `CALLS`, and that nobody else is sent anything are only tested.
-- **A learner gets the label closest to his language,** and never another language's. It's his own tag's, or else its longest shortening's. Failing that, it's that of the tag that shares the most leading parts with his, and after a tie the first in ASCII order. He gets the club's words only if no label's tag has his first part. That's the label in `FITS`, `VERDICT` and `WHY`. That `CALLS` has it too is only tested.
-- **Who has the ball, and who is offside,** are exactly as "Defining a call" says, for both teams. Whether a call fits, even one about offside, is only tested.
-- **A verdict points out the carrier first, and neither it nor `MARKS` gives anyone a false role.** For example, a `covered` player is an onside teammate whose lane is blocked, and a `blocking` one can cut out a pass to an onside teammate. Of `pressing` it's only proved that he's an opponent, and of `distant` that he isn't the carrier. Measuring a lane, finding the offside line and choosing whom to point out are only tested.
-- **A request changes just what it names.** `MOVE` puts each piece where its last move says and leaves the rest, `MIRROR` flips every piece, and `RESET` gives the kickoff. None of them touches the calls or the labels, and `SHOUT` touches neither those nor the board. `DEFINE`, `LABEL` and `DROP` move nobody and change only their own call or label, and a drop takes the call's labels with it. The saved state only refuses one of these for a call that doesn't exist, at the limits on calls and labels, or because a question is open. A request only counts as a success once the store has accepted its change.
-- **A question's lines give nothing away.** They spell out its position, its number and the count of answers, and depend on nothing else. An answer's reply is `OK noted` whatever its verdict, and whether it's refused doesn't depend on any verdict. Until the reveal, no verdict for that board is saved for showing, and the board, the calls, the scores and the answers so far stay as they are. Those are also checked on every change. That no other line gives it away is only tested.
-- **Each name gets one answer, with the verdict of an ordinary shout.** The saved state refuses it just for a shout's usual reasons, if that name has answered, or if it would be the 501st name. `REVEAL` turns each answer into a saved verdict under the question's board, in the order of answering, and makes the next board with the same position. That the 1,000 verdicts that are kept have room for them all is only tested.
-- **A score is the total of the revealed answers.** A change that closes a question adds each waiting answer to its own name's score, once, and leaves none waiting. `CLEAR` removes every score, and no other request touches one. The `SCORE` lines spell out the saved scores.
-- **`SAVE` and `FORGET` change only their own drill,** and `ASK` puts that drill or its mirror image on the next board, and leaves it as it was. The saved state refuses these just during a question, for a missing drill, for a 201st, or if no call fits. What `DRILLS` lists is only tested.
-- **Only a tutor changes the calls or the drills, lists the drills, asks, reveals or clears.** That happens only after the library has accepted a token that was sent on the same connection. Handling `TUTOR` saves nothing, and doesn't keep the token or send it back.
-- **A board's number is never used for another position,** or for other calls or labels. That's also checked on every change, as are the date of a call's conditions and that a saved verdict isn't altered.
+The proofs cover the rules, and the text of the lines that show them. The steps around them are only tested:
+- **Handling a request:** reading its line, passing it to the store exactly once, replying `OK` only when it's saved and `ERR` when it isn't, and sending the reply.
+- **Keeping clients up to date:** that their lines are made from the latest saved data, and arrive promptly.
+- **Finding a call by its words.**
+- **Deciding whether a call fits,** even one about offside. The proofs say that `FITS`, `EXPLAIN` and the verdicts agree, and not that they measure correctly.
 
-For every request, these are only tested: reading it from its line, passing a valid one on to the saved state, turning a failure into `ERR`, and sending the reply. The proofs take the libraries' word for the store, the token check and the sockets.
+The proofs also trust the libraries for the store, the token check and the sockets. With those limits, each rule below is proved, except where it says otherwise.
 
-The rest is only tested:
+### The board
+- **Mirroring** the pitch changes no verdict, once `left` and `right` are swapped in the call. The verdict and `MARKS` point out the same players as before.
+- **Every language gets the same positions and roles,** in `BOARD`, `MARKS`, `AT` and `BECAUSE`. `BOARD` has all 23 pieces of the saved board, and `AT` those of the board that was judged.
+- **Who has the ball, and who is offside,** are exactly as "Defining a call" says, for both teams.
+- **Nobody is given a false role.** That's proved for `carrier`, `offside` and `onside`, and a verdict names the carrier first. The other roles, such as `open` and `pressing`, are only tested, and so is who else is pointed out.
+- **`MOVE`, `MIRROR` and `RESET` do just what they say,** and leave the calls alone. They're only refused during a question.
+- **A board's number is never reused** for another position, or for other calls or labels.
+
+### Calls and shouts
+- **A shout is judged against the board that it names,** as your connection was sent it. It changes neither the board nor the calls.
+- **`FITS` agrees with the verdicts.** A shout is right if its board's `FITS` listed that call, and wrong if it left it out, whatever has been moved since. Such a shout is only refused if the board isn't among the last 10,000 that you were sent, if the call doesn't exist, or if its conditions are newer than the board.
+- **`EXPLAIN` agrees with the verdicts.** It lists exactly the calls that would be right if you shouted them for that board, with the same players, and it saves nothing. Of your last 10,000 boards, it only refuses an open question's. The order of its lines, and that nobody else is sent anything, are only tested.
+- **Everyone gets the shouter's verdict,** with the same board and players. Verdicts come once each, in order, and the last 1,000 are kept unchanged. If you fall further behind, you're told how many you missed.
+- **You get the label closest to your language,** and never another language's. Your own tag comes first, then its longest shortening, then the variety that shares the most leading parts, with ties in ASCII order. Only if there's none do you get the club's words. That's proved for `FITS`, `VERDICT` and `WHY`, and only tested for `CALLS`.
+- **`DEFINE`, `LABEL` and `DROP` change only their own call or label,** and move nobody. A drop takes the call's labels with it. They're only refused during a question, for a missing call, or at the limits on calls and labels.
+
+### Questions and scores
+- **A question's own lines give nothing away.** They have only its position, its number and the count of answers. No verdict affects the reply to an answer, and no verdict for that board is shown until the reveal. That other lines say nothing about that board is only tested. But **an earlier board with the same position does give the answer away,** to anyone who was sent it, even on joining.
+- **A question stands still.** Until the reveal, the board, the calls, the scores and the answers so far don't change.
+- **Each name gets one answer, with the verdict of an ordinary shout.** An answer is only refused for a shout's usual reasons, if that name has answered, or if it would be the 501st name.
+- **`REVEAL` shows each answer's verdict,** in the order of answering, and makes a new board with the same position. That all 500 fit among the verdicts that are kept is only tested.
+- **A score is the total of that name's revealed answers,** each counted once, and `SCORE` lines show those totals. `CLEAR` removes every score, and only it and `REVEAL` change one.
+- **`SAVE` and `FORGET` change only their own drill.** `ASK` puts the drill or its mirror image on a new board, and leaves the drill as it was. They're only refused during a question, for a missing drill, for a 201st, or if no call fits the one that's asked. What `DRILLS` lists is only tested.
+
+### Tutors
+- **Only a tutor changes the calls or the drills, lists the drills, asks, reveals or clears.** Each needs a token that was accepted on the same connection. Anyone else is refused, whatever the rules above allow.
+- **The token isn't saved or sent back** when `TUTOR` is handled.
+
+### What the tests cover
 - Pressure, lanes, directions, `MARKS` and the players of right and wrong verdicts are compared with a plain model, src/model.tests, for both teams and for calls of several conditions.
 - Generated lessons run on the whole server, and each line that two learners get is compared with a model, including an explanation and a shout of every call for every board.
 - So do lessons with questions, through power failures, with the scores and an explanation compared after each step.
