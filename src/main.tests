@@ -1223,6 +1223,44 @@ test "a question's board isn't explained to anyone until the reveal, but earlier
   })
 }
 
+test "an earlier board doesn't give a question away, even when its drill is asked again" {
+  with_server(() => {
+    start_sample_lesson()
+    for line in ["MOVE a9 0 3", "SAVE press"] { teach(line) }
+    _ = join("Ana", "es")
+    teach("ASK press")
+    for name in ["Ana", "Ken"] { _ = receive(name) }
+
+    for line in ["EXPLAIN 30", "SHOUT 30 man on", "SHOUT 30 nonsense"] {
+      expect send("Ana", line) == ["ERR question_open"]
+    }
+
+    expect send("tess", "EXPLAIN 29") == ["ERR question_open"]
+    expect_all_get(["tess", "Ana", "Ken"], [])
+    for line in ["EXPLAIN 29", "SHOUT 29 time"] {
+      expect send("Ana", line) == ["ERR unknown_board"]
+    }
+
+    for line in ["EXPLAIN 30 time", "SHOUT 30 ?!"] {
+      expect send("Ana", line) == ["ERR bad_arguments"]
+    }
+
+    expect send("Ana", "SHOUT 31 man on") == ["OK noted", "QUESTION 31 1"]
+    teach("REVEAL")
+    expect receive("Ana").has("BOARD 32 {pressed}")
+    expect send("Ana", "SHOUT 30 man on")[0] == "OK right"
+    expect send("Ana", "EXPLAIN 30") == pressed_in_spanish
+
+    teach("ASK press mirrored")
+    _ = receive("Ana")
+    for number in [31, 32] {
+      expect send("Ana", "EXPLAIN {number}") == ["ERR question_open"]
+    }
+
+    expect send("Ana", "SCORES") == ["SCORE Ana 1 1", "OK"]
+  })
+}
+
 const only_time: List<Text> = ["WHY time | time | h9=carrier a9=distant", "OK"]
 
 test "explanations that race with a drag and a shout are each for their own board" {
