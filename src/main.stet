@@ -8,8 +8,10 @@ import tasks
 import server/config
 import server/listener
 import server/saved_state
+import ./judge
 import ./state { database, State }
 import ./talk
+import ./view
 
 // The saved state is only changed by a connection's requests, whose claims are in src/talk.stet.
 claim never uses saved_state.Database.change except [talk.Session.run]
@@ -25,6 +27,9 @@ claim never uses State.publish except [
 
 claim never uses State.ask except [State.quiz]
 claim never uses State.reveal_answers except [State.quiz]
+
+// Only these find out whether a call fits, and their claims say what they hide during a question.
+claim never uses judge.fits except [State.shout, State.quiz, view.board_lines, view.why_lines]
 
 data Options is cli.Cli {
   listen: net.Address,  // where clients connect

@@ -1500,7 +1500,7 @@ fn Quiz.verdict_lines(self, answer: ModelAnswer, tongue: Tongue) -> List<Text> {
 }
 
 fn Quiz.explanation(self, shown: Lesson, tongue: Tongue) -> List<Text> {
-  if @waiting is not none and shown.board == @lesson.board { return ["ERR question_open"] }
+  if @waiting is not none { return ["ERR question_open"] }
   @lesson.explanation(shown, tongue)
 }
 
@@ -1612,10 +1612,19 @@ fn expect_event(edit quiz: Quiz, event: QuizEvent) {
     == quiz.score_lines() + ["OK"]
 }
 
+// During a question, someone tries one of the earlier boards that he's been sent since `first`.
+fn expect_earlier_board_is_closed(edit rng: random.Rng, first: Int, question: Int) {
+  names: List<Text> = ["es", "ja", "tess"]
+  (name, board) = (names[rng.below(3)], first + rng.below(question - first))
+  line = "EXPLAIN {board}\nSHOUT {board} {Word.all[rng.below(3)].name}"
+  expect send(name, line) == ["ERR question_open", "ERR question_open"]
+  for other in names { expect receive(other).is_empty() }
+}
+
 test "every line of a lesson with questions matches the model, across power failures" (seed: u64) {
   set_time_limit(120s)
   with_server(() => {
-    var rng = random.new(seed), quiz = Quiz {}
+    var rng = random.new(seed), quiz = Quiz {}, joined_at = 1
     join_quiz(quiz)
     opening: List<QuizEvent> = [
       :change(:define(:time, :free)),
@@ -1629,6 +1638,10 @@ test "every line of a lesson with questions matches the model, across power fail
 
     for _ in 0..25 {
       expect_event(edit quiz, draw_event(edit rng, quiz.waiting is not none))
+      if quiz.waiting is not none and joined_at < quiz.lesson.board {
+        expect_earlier_board_is_closed(edit rng, joined_at, quiz.lesson.board)
+      }
+
       if rng.below(10) > 0 { continue }
 
       power_loss()
@@ -1636,6 +1649,7 @@ test "every line of a lesson with questions matches the model, across power fail
 
       start([])
       join_quiz(quiz)
+      joined_at = quiz.lesson.board
     }
   })
 }

@@ -103,12 +103,8 @@ pub State is saved_state.Stored {
     )
     proved require kept_held
 
-    is_hidden = not after.is_asking
-      or after.shouts.all_changes(
-        before.shouts,
-        (_, _, now) => now?.board.number != after.board.number,
-      )
-    kept_hidden = tx.keeps_rule("no verdict is shown for an open question's board", is_hidden)
+    is_hidden = not after.is_asking or after.shouts.all_changes(before.shouts, (_, _, _) => false)
+    kept_hidden = tx.keeps_rule("no verdict is shown while a question is open", is_hidden)
     proved require kept_hidden
 
     // These carry a proof from one change to the next (src/proofs/state.stet).
@@ -451,6 +447,9 @@ spec fn State.is_nearest_variety(self, key: Text, tag: Language, language: Langu
 pub fn State.shout(edit self, learner: Name, seen: Board, phrase: Spelling) -> Verdict? {
   spec is_answer = old @is_asking and seen.number == old @board.number
   spec call_known = (old @calls).get(key_of(phrase))
+
+  // During a question the shouter gets no verdict, whichever board he names.
+  claim if succeeds and old @is_asking { result is none }
 
   // The current position plays no part, and the call is no newer than the board that was seen.
   claim succeeds

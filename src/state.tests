@@ -210,11 +210,11 @@ test "a question's board, its answers and the scores can't change until the reve
   expect not is_allowed_in_question(state => state.add_to_score("ana", right))
 }
 
-test "during a question, only another board's verdict can be shown" {
+test "during a question, no board's verdict can be shown" {
   for number in [2, 3] {
     board = Board { number, position: pitch.kickoff() }
     shout = Shout { learner: "bo", phrase: "time", board, verdict: right }
-    expect is_allowed_in_question(state => state.announce(shout)) == (number == 2)
+    expect not is_allowed_in_question(state => state.announce(shout))
   }
 }
 

@@ -102,8 +102,8 @@ pub fn call_lines(state: State, language: Language) -> List<Text> {
 }
 
 pub fn why_lines(state: State, seen: Board, language: Language) -> List<Text> {
-  // An open question's board is never explained, and any other always is.
-  claim fails == (state.is_asking and seen.number == state.board.number)
+  // No board is explained during a question, and at other times any is.
+  claim fails == state.is_asking
 
   // They spell out each right call, in order, and only its label depends on the language.
   claim if succeeds { result.size == state.right_calls(seen).size }
