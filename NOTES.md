@@ -1,22 +1,22 @@
 # Notes
 
 ## Open questions about the spec
-- **What should `EXPLAIN` give for an open question's board?** The ticket lets anyone explain any board on his screen, and doesn't mention questions. But that would hand him the answer, unseen, against rule 9. So that one board gets `question_open` until the reveal, even from a tutor or someone who has answered.
+None.
 
 ## What must always hold
-1. My call is judged against the position that I had on screen, whatever has been dragged since.
+1. My call is judged against the position that I had on screen, whatever has been dragged since. Rule 9 is the exception.
 2. Mirroring the pitch changes no verdict, except by swapping left and right.
 3. I see exactly the same positions as everyone else, whatever my language.
-4. A call that my board's `FITS` lists is judged right, and any that it leaves out is judged wrong.
+4. A call that my board's `FITS` lists is judged right, and any that it leaves out is judged wrong, unless a question is open.
 5. Everyone sees each verdict, and the players that made the call right or wrong.
 6. Only the tutor can change the calls, and a change that was confirmed is never lost.
 7. If a call has a label in any variety of my language, I'm shown one, and never another language's. A label for my own tag, or a shortening of it, always comes first.
 8. The width at which I type a call never changes its verdict, within the limits on voicing marks below.
-9. Until the reveal, nothing that I'm sent about the question's board tells me which calls fit, what anyone else answered, or whether I was right.
+9. While a question is open, no request gets me a verdict or an explanation, for any board. Until the reveal, nothing that I'm sent about the question's board tells me which calls fit, what anyone else answered, or whether I was right.
 10. My first answer to a question counts exactly once, however I reconnect and whenever the server stops. My score is just the total of my revealed answers since it was last cleared.
 11. My answer gets the verdict that the same shout would get on that position with no question open, and at the reveal everyone sees it.
 12. Only a tutor saves, forgets, lists or asks a drill, reveals the answers or clears the scores. I'm never sent a drill's name. Once confirmed, drills, scores, an open question and its answers outlast a crash.
-13. An explanation lists exactly the calls that would be judged right if I shouted them for that board, with the same players, whatever has been dragged since. An open question's board isn't explained, because of rule 9.
+13. An explanation lists exactly the calls that would be judged right if I shouted them for that board, with the same players, whatever has been dragged since. Rule 9 is the exception.
 14. Asking for an explanation changes nothing, and nobody else is sent anything.
 
 ## Other rules that a user would notice
@@ -32,8 +32,8 @@
 - While the ball is loose, every call is wrong and no player is pointed out.
 - A right verdict points out the players behind all of its conditions, and a wrong one only those behind the conditions that failed. If nobody is in a condition's direction at all, it points out nobody but the carrier.
 - A slow client skips to the latest board, and is disconnected if its buffers are full and it reads nothing for a minute. A newcomer gets no earlier verdicts.
-- Rule 9 has a limit: it only covers the question's own board. A drill is saved from the shared board, so whoever was connected then saw its `FITS`. He can shout for that earlier board while the question is open, and everyone sees the verdict at once, with the same `AT`. He can also `EXPLAIN` it, which nobody else sees. To avoid that, save drills before the learners join.
-- While a question is open, only a malformed request, `tutor_only` and `EXPLAIN`'s `unknown_board` come before `question_open`. An answer gets a shout's usual refusals first, then `already_answered`, then `too_many`, and no refusal uses it up.
+- Rule 9 has a limit: a learner may remember a `FITS` that he saw. README.md says how to avoid that.
+- While a question is open, only a malformed request, `tutor_only` and `unknown_board` come before `question_open`. An answer gets a shout's usual refusals first, then `already_answered`, then `too_many`, and no refusal uses it up.
 - A tutor's shout for the question's board is an answer like any other. A question stays open when its tutor leaves.
 - Whoever isn't connected at the reveal is still scored, but isn't sent the verdicts later.
 - A drill is only a position, so it's asked with the calls of the day. `mirrored` may be in any case, and is a drill's name if it comes first.

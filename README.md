@@ -76,7 +76,9 @@ And this is Ana's, up to the reveal:
     ERR already_answered
     QUESTION 31 2
 
-Any call that fits is a right answer. Until the reveal, a request that would change the board, the calls, the drills or the scores gets `question_open`, and so does `EXPLAIN` for the question's board. An earlier board is still explained, and a shout for one is still judged at once, and isn't scored. So save the drills before the learners join, or they'll have seen each one's `FITS`, and can `EXPLAIN` its board during the question.
+Any call that fits is a right answer. Until the reveal, a request that would change the board, the calls, the drills or the scores gets `question_open`, and so does every `EXPLAIN`, and a shout for any other board, whoever sends it. That doesn't use up an answer.
+
+But **a learner may remember a `FITS` that he saw.** Everyone who's connected sees a drill's `FITS` as it's set up, and a newcomer is sent the current board's, even after a restart. So save the drills while no learner is connected, and then leave the board on a position that you won't ask, before anyone joins. `RESET` does that, unless kickoff is a drill. A reveal shows the `FITS` too, so ask the same learners each drill only once, mirrored or not.
 
 Names aren't checked, so **people with one name share an answer and a score.** Whoever answers first under it uses up the answer for them all. Up to 500 names can have a score or a waiting answer, and `CLEAR` makes room for more.
 
@@ -88,8 +90,8 @@ Both sides send lines of UTF-8. Each request gets one `OK` or `ERR reason`, in o
 | `JOIN name language` | Has to come first. The language is a tag, such as `es` or `pt-br` |
 | `MOVE piece x y …` | Moves one or more pieces at once: `ball`, `h1` to `h11`, or `a1` to `a11` |
 | `MIRROR`, `RESET` | Flips the pitch left to right, or sets it up for kickoff |
-| `SHOUT board phrase` | Answers for the board with that number, which is the one on your screen. The reply is `OK right` or `OK wrong`, or `OK noted` for an open question's board |
-| `EXPLAIN board` | Sends `WHY phrase \| label \| roles` for each call that would be right if you shouted it for that board, in the order of `CALLS`, and then `OK`. Nobody else is sent anything. An open question's board gets `question_open` |
+| `SHOUT board phrase` | Answers for the board with that number, which is the one on your screen. The reply is `OK right` or `OK wrong`, or `OK noted` for an open question's board. During a question, any other board gets `question_open` |
+| `EXPLAIN board` | Sends `WHY phrase \| label \| roles` for each call that would be right if you shouted it for that board, in the order of `CALLS`, and then `OK`. Nobody else is sent anything. During a question, every board gets `question_open` |
 | `CALLS` | Sends `CALL phrase = conditions \| label` for each call, and then `OK` |
 | `SCORES` | Sends `SCORE name right answered` for each name with a revealed answer, and then `OK` |
 | `TUTOR token` | Allows the requests below |
@@ -146,14 +148,15 @@ The proofs also trust the libraries for the store, the token check and the socke
 
 ### Calls and shouts
 - **A shout is judged against the board that it names,** as your connection was sent it. It changes neither the board nor the calls.
-- **`FITS` agrees with the verdicts.** A shout is right if its board's `FITS` listed that call, and wrong if it left it out, whatever has been moved since. Such a shout is only refused if the board isn't among the last 10,000 that you were sent, if the call doesn't exist, or if its conditions are newer than the board.
-- **`EXPLAIN` agrees with the verdicts.** It lists exactly the calls that would be right if you shouted them for that board, with the same players, and it saves nothing. Of your last 10,000 boards, it only refuses an open question's. The order of its lines, and that nobody else is sent anything, are only tested.
+- **`FITS` agrees with the verdicts.** A shout is right if its board's `FITS` listed that call, and wrong if it left it out, whatever has been moved since. Such a shout is only refused during a question, if the board isn't among the last 10,000 that you were sent, if the call doesn't exist, or if its conditions are newer than the board.
+- **`EXPLAIN` agrees with the verdicts.** It lists exactly the calls that would be right if you shouted them for that board, with the same players, and it saves nothing. For your last 10,000 boards, it's only refused during a question. The order of its lines, and that nobody else is sent anything, are only tested.
 - **Everyone gets the shouter's verdict,** with the same board and players. Verdicts come once each, in order, and the last 1,000 are kept unchanged. If you fall further behind, you're told how many you missed.
 - **You get the label closest to your language,** and never another language's. Your own tag comes first, then its longest shortening, then the variety that shares the most leading parts, with ties in ASCII order. Only if there's none do you get the club's words. That's proved for `FITS`, `VERDICT` and `WHY`, and only tested for `CALLS`.
 - **`DEFINE`, `LABEL` and `DROP` change only their own call or label,** and move nobody. A drop takes the call's labels with it. They're only refused during a question, for a missing call, or at the limits on calls and labels.
 
 ### Questions and scores
-- **A question's own lines give nothing away.** They have only its position, its number and the count of answers. No verdict affects the reply to an answer, and no verdict for that board is shown until the reveal. That other lines say nothing about that board is only tested. But **an earlier board with the same position does give the answer away,** to anyone who was sent it, even on joining.
+- **A question's own lines give nothing away.** They have only its position, its number and the count of answers. No verdict affects the reply to an answer.
+- **During a question, no shout gets a verdict and no board is explained,** and no verdict is added to those that everyone is sent. Apart from those, only a board's `FITS`, `ASK` and `REVEAL` can work out whether a call fits.
 - **A question stands still.** Until the reveal, the board, the calls, the scores and the answers so far don't change.
 - **Each name gets one answer, with the verdict of an ordinary shout.** An answer is only refused for a shout's usual reasons, if that name has answered, or if it would be the 501st name.
 - **`REVEAL` shows each answer's verdict,** in the order of answering, and makes a new board with the same position. That all 500 fit among the verdicts that are kept is only tested.
@@ -167,10 +170,10 @@ The proofs also trust the libraries for the store, the token check and the socke
 ### What the tests cover
 - Pressure, lanes, directions, `MARKS` and the players of right and wrong verdicts are compared with a plain model, src/model.tests, for both teams and for calls of several conditions.
 - Generated lessons run on the whole server, and each line that two learners get is compared with a model, including an explanation and a shout of every call for every board.
-- So do lessons with questions, through power failures, with the scores and an explanation compared after each step.
+- So do lessons with questions, through power failures, with the scores and an explanation compared after each step, and an earlier board tried during each question.
 - Phrases match in any case, width, spacing and punctuation, in several alphabets, and differ if their letters do. A call of any size is found at either width, as is one under a key that an earlier build saved.
 - A confirmed `DEFINE`, `LABEL` or `DROP` survives crashes, power failures and a failing disk, and a `MOVE` survives a power failure. A refused request changes nothing.
-- An answer counts once and a reveal is all or nothing, through crashes, power failures and a failing disk, and when answers, moves and reveals race. Drills and cleared scores outlast a restart.
+- An answer counts once and a reveal is all or nothing, through crashes, power failures and a failing disk, and when answers, moves and reveals race. A shout that races with `ASK` is shown before the question, or refused. Drills and cleared scores outlast a restart.
 - An explanation is unchanged by a drag or a shout that races with it, and a question's board is refused until its reveal is on disk.
 - In a sample question, what a learner is sent before the reveal is the same whatever fits, whatever was answered and whatever the drill is called.
 - In a sample lesson, what a learner is sent is the same whatever the tutor's token is.

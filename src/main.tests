@@ -787,7 +787,7 @@ fn restart_lesson() -> List<Text> {
 
 fn verdicts_in(lines: [Text]) -> List<Text> { lines.filter(line => line.starts_with("VERDICT ")) }
 
-test "a name has one answer over all connections, and only an earlier board's verdict is shown" {
+test "a name has one answer over all connections, and no verdict is shown" {
   with_server(() => {
     answer_press()
     expect send("other", "JOIN Ana pt") == ["OK", "BOARD 32 {pressed}", "QUESTION 32 2"]
@@ -795,10 +795,8 @@ test "a name has one answer over all connections, and only an earlier board's ve
     expect send("other", "SHOUT 32 go") == ["ERR unknown_call"]
     expect send("other", "SHOUT 29 time") == ["ERR unknown_board"]
 
-    reasons: List<Text> = ["AT {kickoff}", "BECAUSE h9=carrier a9=distant"]
-    expect send("Ken", "SHOUT 29 time")
-      == ["OK right", "VERDICT 29 Ken right time | time"] + reasons
-    expect receive("Ana") == ["VERDICT 29 Ken right time | ¡solo!"] + reasons
+    expect send("Ken", "SHOUT 29 time") == ["ERR question_open"]
+    expect receive("Ana").is_empty()
 
     // Names match exactly, and a tutor may answer too.
     _ = join("ana")
@@ -871,7 +869,7 @@ test "a late shout for one question isn't an answer to the next" {
     ask_press()
     for line in ["REVEAL", "ASK press"] { teach(line) }
     _ = receive("Ana")
-    expect send("Ana", "SHOUT 32 time")[0] == "OK wrong"
+    expect send("Ana", "SHOUT 32 time") == ["ERR question_open"]
     expect send("Ana", "SHOUT 34 man on") == ["OK noted", "QUESTION 34 1"]
   })
 }
@@ -890,7 +888,7 @@ fn scores() -> List<Text> {
 test "scores only count answers, and only once they're revealed" {
   with_server(() => {
     answer_press()
-    expect send("Ken", "SHOUT 29 time")[0] == "OK right"
+    expect send("Ken", "SHOUT 29 time") == ["ERR question_open"]
     expect scores().is_empty()
 
     _ = restart_lesson()
@@ -987,6 +985,21 @@ test "a move that races with a question comes before it or is refused" {
     heard = simulate(only: [], () => tasks.map(requests, ((name, line)) => send(name, line)))
     number = if heard[0].has("ERR question_open") { 32 } else { 33 }
     expect receive("Ken").last_items(2) == ["BOARD {number} {pressed}", "QUESTION {number} 0"]
+  })
+}
+
+test "a shout that races with a question is shown before it or is refused" {
+  with_server(() => {
+    start_lesson()
+    teach("SAVE x")
+    for name in ["Ana", "Ken"] { _ = join(name) }
+    requests = [("Ana", "SHOUT 3 time"), ("tess", "ASK x")]
+    heard = simulate(only: [], () => tasks.map(requests, ((name, line)) => send(name, line)))
+    expect heard[0].has("OK right") != heard[0].has("ERR question_open")
+
+    lines = receive("Ken")
+    expect verdicts_in(lines).size == if heard[0].has("OK right") { 1 } else { 0 }
+    expect lines.last_items(2) == ["BOARD 4 {kickoff}", "QUESTION 4 0"]
   })
 }
 
@@ -1201,25 +1214,32 @@ test "a call that's only retyped is still explained, but not one that's dropped 
   })
 }
 
-test "a question's board isn't explained to anyone until the reveal, but earlier boards are" {
+test "no board is explained to anyone from a question until its reveal" {
   with_server(() => {
     ask_press()
     expect send("Ken", "SHOUT 32 time")[0] == "OK noted"
     expect_all_get(["tess", "Ana"], ["QUESTION 32 1"])
-    for name in ["Ana", "Ken", "tess"] { expect send(name, "EXPLAIN 32") == ["ERR question_open"] }
+    for name in ["Ana", "Ken", "tess"] {
+      for number in [29, 30, 32] {
+        expect send(name, "EXPLAIN {number}") == ["ERR question_open"]
+      }
+    }
 
-    expect send("Ana", "EXPLAIN 29") == kickoff_in_spanish
-    expect send("Ana", "EXPLAIN 30") == pressed_in_spanish
     expect send("Ana", "EXPLAIN 33") == ["ERR unknown_board"]
     expect send("Ana", "SHOUT 32 man on") == ["OK noted", "QUESTION 32 2"]
 
     _ = restart_lesson()
     expect send("Ana", "EXPLAIN 32") == ["ERR question_open"]
 
-    for line in ["REVEAL", "ASK kickoff"] { teach(line) }
+    teach("REVEAL")
     _ = receive("Ana")
     expect send("Ana", "EXPLAIN 32") == pressed_in_spanish
-    expect send("Ana", "EXPLAIN 34") == ["ERR question_open"]
+
+    teach("ASK kickoff")
+    _ = receive("Ana")
+    for number in [32, 34] {
+      expect send("Ana", "EXPLAIN {number}") == ["ERR question_open"]
+    }
   })
 }
 
@@ -1258,6 +1278,16 @@ test "an earlier board doesn't give a question away, even when its drill is aske
     }
 
     expect send("Ana", "SCORES") == ["SCORE Ana 1 1", "OK"]
+  })
+}
+
+test "a learner who joins after the drill is saved and the board is reset never sees its FITS" {
+  with_server(() => {
+    start_sample_lesson()
+    for line in ["MOVE a9 0 3", "SAVE press", "RESET"] { teach(line) }
+    expect join("Ana", "es")[0] == "BOARD 31 {kickoff}"
+    teach("ASK press")
+    expect receive("Ana") == ["BOARD 32 {pressed}", "QUESTION 32 0"]
   })
 }
 

@@ -107,8 +107,6 @@ spec fn is_asked(before: State, after: State, drill: Name, is_mirrored: Bool) ->
 
 // ## Answers
 
-fn State.is_question(self, board: Board) -> Bool { @is_asking and board.number == @board.number }
-
 pub fn State.answer_count(self) -> Int { @answers.size() }
 
 fn State.note_answer(edit self, learner: Name, phrase: Phrase, verdict: Verdict) {

@@ -443,19 +443,21 @@ spec fn State.is_nearest_variety(self, key: Text, tag: Language, language: Langu
 // ## Shouts
 
 // Judges what a learner shouted against the board that they saw, and keeps it for everyone to see.
-// If it answers the open question, the verdict waits for the reveal, and this returns none.
+// If it answers the open question, the verdict waits for the reveal, and this returns none. Any
+// other board is refused until then, since it may have the same position.
 pub fn State.shout(edit self, learner: Name, seen: Board, phrase: Spelling) -> Verdict? {
-  spec is_answer = old @is_asking and seen.number == old @board.number
+  spec is_answer = old @is_asking
   spec call_known = (old @calls).get(key_of(phrase))
 
   // During a question the shouter gets no verdict, whichever board he names.
   claim if succeeds and old @is_asking { result is none }
+  claim if old @is_asking and seen.number != old @board.number { fails Refusal.question_open }
 
   // The current position plays no part, and the call is no newer than the board that was seen.
   claim succeeds
     == (call_known is some(known)
       and known.since <= seen.number
-      and (not is_answer or (old self).may_answer(learner)))
+      and (not is_answer or (seen.number == old @board.number and (old self).may_answer(learner))))
 
   // What's kept for everyone is that same board and verdict, under the next number.
   claim if succeeds and not is_answer {
@@ -484,10 +486,11 @@ pub fn State.shout(edit self, learner: Name, seen: Board, phrase: Spelling) -> V
     identical(self, State { ..old self, shouts: @shouts, shout_count: @shout_count })
   }
 
+  if @is_asking and seen.number != @board.number { fail Refusal.question_open }
   call = @calls.get(key_of(phrase)) else fail Refusal.unknown_call
   if call.since > seen.number { fail Refusal.call_changed }
   verdict = judge.verdict(seen.position, call.conditions)
-  if @is_question(seen) {
+  if @is_asking {
     @note_answer(learner, call.phrase, verdict)
     return none
   }
@@ -496,10 +499,10 @@ pub fn State.shout(edit self, learner: Name, seen: Board, phrase: Spelling) -> V
   verdict
 }
 
-// Returns the calls that would be right if they were shouted for a board that was seen. For an
-// open question's board, that would give the answer away.
+// Returns the calls that would be right if they were shouted for a board that was seen. During
+// a question, that could give the answer away.
 pub fn State.right_calls(self, seen: Board) -> List<Call> {
-  claim succeeds == not (@is_asking and seen.number == @board.number)
+  claim succeeds == not @is_asking
 
   // They're in the order of their keys, and the current position plays no part.
   spec known = @calls.entries().map(((_, call)) => call)
@@ -524,7 +527,7 @@ pub fn State.right_calls(self, seen: Board) -> List<Call> {
     }
   }
 
-  if @is_question(seen) { fail Refusal.question_open }
+  if @is_asking { fail Refusal.question_open }
   @calls.all().values().filter(call => {
     call.since <= seen.number and judge.fits(seen.position, call.conditions)
   })

@@ -24,8 +24,9 @@ pub fn shout_agrees_with_fits(
   key = key_of(phrase)
   is_listed = shown.fitting_calls().any(call => key_of(call.phrase) == key)
   is_unchanged = shown.calls.get(key) is some(was) and now.calls.get(key)?.since == was.since
-  verdict = now.shout(learner, shown.board, phrase) catch _ { return proof_only(not is_unchanged) }
-  proof_only(is_unchanged and verdict?.is_right == is_listed)
+  is_judged = is_unchanged and not now.is_asking
+  verdict = now.shout(learner, shown.board, phrase) catch _ { return proof_only(not is_judged) }
+  proof_only(is_judged and verdict?.is_right == is_listed)
 }
 
 // Nothing calls this. Whatever the words, they're explained just if shouting them would be right,
@@ -36,7 +37,7 @@ pub fn explanation_agrees_with_shout(
   learner: Name,
   phrase: Spelling,
 ) -> ProofOnly<Bool> fails nothing {
-  proved require now.is_valid() and not (now.is_asking and seen.number == now.board.number)
+  proved require now.is_valid() and not now.is_asking
   claim result
 
   calls = now.right_calls(seen) catch _ { return proof_only(false) }
