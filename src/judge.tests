@@ -39,6 +39,18 @@ test "offside shows the defender who sets the line" {
     == "wrong: h8=carrier h9=onside a2=offside_line"
 }
 
+test "distant goes to the nearest who would count, and without one the range plays no part" {
+  expect judged("h8 0 0 h2 -11 0 h3 0 12 h4 0 -12 h5 13 0 a4 -5 0", [wants(:open, range: 100)])
+    == "wrong: h8=carrier h3=distant h4=distant"
+
+  ahead = wants(:offside, :ahead, 100)
+  expect judged("{high_line} a2 9 20 h8 0 0 h9 0 15 h10 0 25", [ahead])
+    == "wrong: h8=carrier h10=distant"
+  expect judged("{high_line} a2 9 20 h8 0 0 h9 0 15", [ahead])
+    == "wrong: h8=carrier h9=onside a2=offside_line"
+  expect judged("{high_line} a2 9 20 h8 0 0", [ahead]) == "wrong: h8=carrier"
+}
+
 test "a wrong call shows only the conditions that failed, and nobody twice for one reason" {
   conditions = [wants(:pressure, range: 50), wants(:open, :right), wants(:pressure, range: 40)]
   expect judged("h8 0 0 a4 0 3 h7 20 0", conditions) == "right: h8=carrier a4=pressing h7=open"

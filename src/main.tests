@@ -1326,6 +1326,25 @@ test "a reveal that's still being saved, or can't be, doesn't let its board be e
   })
 }
 
+// ## Who is blamed
+
+test "a teammate who's too far away is only blamed for that if he's open" {
+  with_server(() => {
+    start_sample_lesson()
+    teach("MOVE ball 0 30 h9 0 30 h10 -19 40 h11 -23 30")
+    far = send("tess", "SHOUT 30 on your left")
+    expect far[0] == "OK wrong" and far[3] == "BECAUSE h9=carrier h11=distant"
+
+    teach("MOVE a9 -10 30")
+    reasons = "h9=carrier h10=offside h11=covered a9=blocking"
+    blocked = send("tess", "SHOUT 31 on your left")
+    expect blocked[0] == "OK wrong" and blocked[3] == "BECAUSE {reasons}"
+
+    teach("DEFINE hold = no open left within 20")
+    expect send("tess", "EXPLAIN 32")[0] == "WHY hold | hold | {reasons}"
+  })
+}
+
 // ## A whole lesson, against a model
 
 type Word = back | time | turn  // With only three, steps often name the same call.
