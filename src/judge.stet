@@ -33,10 +33,31 @@ pub fn verdict(position: Position, conditions: [Condition]) -> Verdict {
     none => not result.is_right and result.marks.is_empty()
   }
 
+  // A player is only called distant if the range is all that kept him from meeting a condition.
+  claim if measure.carrier(position) is some(holder) {
+    every mark in result.marks {
+      if mark.role is :distant {
+        any condition in conditions { is_only_too_far(position, holder, condition, mark.player) }
+      }
+    }
+  }
+
   carrier = measure.carrier(position) else return Verdict { is_right: false, marks: [] }
   is_right = fits(position, conditions)
   reasons = conditions.flat_map(condition => reasons_from(position, carrier, condition, is_right))
   Verdict { is_right, marks: [Mark { player: carrier, role: :carrier }] + without_repeats(reasons) }
+}
+
+// He doesn't meet the condition, and would if its range were longer.
+spec fn is_only_too_far(
+  position: Position,
+  carrier: Player,
+  condition: Condition,
+  player: Player,
+) -> Bool {
+  not meets(position, carrier, condition, player) and any range: Length {
+    meets(position, carrier, Condition { ..condition, range }, player)
+  }
 }
 
 // A right call is explained by all of its conditions, and a wrong one by those that failed.
@@ -47,6 +68,9 @@ fn reasons_from(
   is_right: Bool,
 ) -> List<Mark> {
   claim every mark in result { measure.is_true_of(position, carrier, mark) }
+  claim every mark in result {
+    if mark.role is :distant { is_only_too_far(position, carrier, condition, mark.player) }
+  }
 
   if holds(position, carrier, condition) != is_right { return [] }
   Player.all.flat_map(
@@ -113,6 +137,7 @@ fn lies(direction: Direction, team: Team, from: Point, to: Point) -> Bool {
 // Points out the players who meet the condition. If none does, it shows why not.
 fn part_played(position: Position, carrier: Player, condition: Condition, player: Player) -> Role? {
   claim if result is some(role) { measure.is_true_of(position, carrier, Mark { player, role }) }
+  claim if result is some(:distant) { is_only_too_far(position, carrier, condition, player) }
 
   if is_zone_empty(position, carrier, condition) {
     return if is_nearest(position, carrier, condition, player) { :distant } else { none }

@@ -131,7 +131,10 @@ fn Play.meeting(self, condition: Condition) -> List<Player> {
 fn Play.reasons(self, condition: Condition) -> List<Mark> {
   near = @in_range(condition)
   if near.is_empty() {
-    far = @candidates(condition)
+    if @candidates(condition).is_empty() { return [] }
+    anywhere_on_pitch = Condition { ..condition, range: 1260 }
+    far = @meeting(anywhere_on_pitch)
+    if far.is_empty() { return @reasons(anywhere_on_pitch) }
     nearest = far.filter(player => far.all(other => @gap(player) <= @gap(other) + slack))
     return as_role(nearest, :distant)
   }
