@@ -8,7 +8,7 @@ None.
 2. Mirroring the pitch changes no verdict, except by swapping left and right.
 3. I see exactly the same positions as everyone else, whatever my language.
 4. A call that my board's `FITS` lists is judged right, and any that it leaves out is judged wrong, unless a question is open.
-5. Everyone sees each verdict, and the players that made the call right or wrong.
+5. Everyone sees each verdict, and the players that made the call right or wrong. A player is only called `distant` if the range is all that kept him from counting.
 6. Only the tutor can change the calls, and a change that was confirmed is never lost.
 7. If a call has a label in any variety of my language, I'm shown one, and never another language's. A label for my own tag, or a shortening of it, always comes first.
 8. The width at which I type a call never changes its verdict, within the limits on voicing marks below.
@@ -31,6 +31,7 @@ None.
 - The distances are 2 m for having the ball, 5 m for pressure unless the call gives a range, and 1.5 m for blocking a lane.
 - While the ball is loose, every call is wrong and no player is pointed out.
 - A right verdict points out the players behind all of its conditions, and a wrong one only those behind the conditions that failed. If nobody is in a condition's direction at all, it points out nobody but the carrier.
+- If someone is in a condition's direction but nobody is in its range, `distant` goes to the nearest who would count but for the range, and to all of them after a tie. If there's none, it points out whoever it would with no `within`. That goes for `no` conditions and `WHY` too.
 - A slow client skips to the latest board, and is disconnected if its buffers are full and it reads nothing for a minute. A newcomer gets no earlier verdicts.
 - Rule 9 has a limit: a learner may remember a `FITS` that he saw. README.md says how to avoid that.
 - While a question is open, only a malformed request, `tutor_only` and `unknown_board` come before `question_open`. An answer gets a shout's usual refusals first, then `already_answered`, then `too_many`, and no refusal uses it up.

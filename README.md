@@ -142,7 +142,7 @@ The proofs also trust the libraries for the store, the token check and the socke
 - **Mirroring** the pitch changes no verdict, once `left` and `right` are swapped in the call. The verdict and `MARKS` point out the same players as before.
 - **Every language gets the same positions and roles,** in `BOARD`, `MARKS`, `AT` and `BECAUSE`. `BOARD` has all 23 pieces of the saved board, and `AT` those of the board that was judged.
 - **Who has the ball, and who is offside,** are exactly as "Defining a call" says, for both teams.
-- **Nobody is given a false role.** That's proved for `carrier`, `offside` and `onside`, and a verdict names the carrier first. The other roles, such as `open` and `pressing`, are only tested, and so is who else is pointed out.
+- **Nobody is given a false role.** That's proved for `carrier`, `offside` and `onside`, and a verdict names the carrier first. It only calls a player `distant` if the range is all that kept him from meeting one of the call's conditions. Whether he'd meet it, and that he's the nearest such player, are only tested. So are the other roles, such as `open` and `pressing`, and who else is pointed out.
 - **`MOVE`, `MIRROR` and `RESET` do just what they say,** and leave the calls alone. They're only refused during a question.
 - **A board's number is never reused** for another position, or for other calls or labels.
 

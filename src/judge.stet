@@ -139,9 +139,33 @@ fn part_played(position: Position, carrier: Player, condition: Condition, player
   claim if result is some(role) { measure.is_true_of(position, carrier, Mark { player, role }) }
   claim if result is some(:distant) { is_only_too_far(position, carrier, condition, player) }
 
-  if is_zone_empty(position, carrier, condition) {
-    return if is_nearest(position, carrier, condition, player) { :distant } else { none }
+  if not is_zone_empty(position, carrier, condition) {
+    return part_in_zone(position, carrier, condition, player)
   }
+
+  // Nobody is in range, and that's only to blame if someone would count without it.
+  unlimited = without_range(condition)
+  if is_met(position, carrier, unlimited) {
+    return if is_nearest(position, carrier, unlimited, player) { :distant } else { none }
+  }
+
+  if is_zone_empty(position, carrier, unlimited) { return none }
+  part_in_zone(position, carrier, unlimited, player)
+}
+
+fn without_range(condition: Condition) -> Condition {
+  Condition { ..condition, range: pitch.max_length }
+}
+
+// A player's part in a condition that has someone in its direction and range.
+fn part_in_zone(
+  position: Position,
+  carrier: Player,
+  condition: Condition,
+  player: Player,
+) -> Role? {
+  claim if result is some(role) { measure.is_true_of(position, carrier, Mark { player, role }) }
+  claim result is not some(:distant)
 
   if condition.measure is :offside and measure.holds_offside_line(position, carrier.team, player) {
     return :offside_line
@@ -166,11 +190,12 @@ fn is_zone_empty(position: Position, carrier: Player, condition: Condition) -> B
   not Player.all.any(player => is_in_zone(position, carrier, condition, player))
 }
 
+// Whether he meets the condition, and nobody who's nearer to the carrier does.
 fn is_nearest(position: Position, carrier: Player, condition: Condition, player: Player) -> Bool {
   gap = measure.distance_squared(position.at(carrier), position.at(player))
-  is_candidate(position, carrier, condition, player) and not Player.all.any(other => {
-    is_candidate(position, carrier, condition, other)
-      and measure.distance_squared(position.at(carrier), position.at(other)) < gap
+  meets(position, carrier, condition, player) and not Player.all.any(other => {
+    measure.distance_squared(position.at(carrier), position.at(other)) < gap
+      and meets(position, carrier, condition, other)
   })
 }
 

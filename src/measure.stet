@@ -153,7 +153,7 @@ pub type Role =
   | covered       // He's an onside teammate, but a pass to him can be cut out.
   | blocking      // He's an opponent who can cut out such a pass.
   | offside_line  // He's the second-last opponent, or level with him.
-  | distant       // He's the nearest player who could have counted, but he's too far away.
+  | distant       // He's the nearest player who would have counted, if he weren't out of range.
 
 // A player that the board points out, and why.
 pub data Mark { player: Player, role: Role }

@@ -88,8 +88,26 @@ proof fn mirror_keeps_part(
   claim part_played(a, carrier, condition, player)
     == part_played(b, carrier, swap_sides(condition), player)
 
+  spec unlimited = without_range(condition)
   mirror_keeps_condition(a, b, carrier, condition)
-  mirror_keeps_nearest(a, b, carrier, condition, player)
+  mirror_keeps_condition(a, b, carrier, unlimited)
+  mirror_keeps_nearest(a, b, carrier, unlimited, player)
+  mirror_keeps_part_in_zone(a, b, carrier, condition, player)
+  mirror_keeps_part_in_zone(a, b, carrier, unlimited, player)
+}
+
+proof fn mirror_keeps_part_in_zone(
+  a: Position,
+  b: Position,
+  carrier: Player,
+  condition: Condition,
+  player: Player,
+) {
+  require are_mirrored(a, b)
+  claim part_in_zone(a, carrier, condition, player)
+    == part_in_zone(b, carrier, swap_sides(condition), player)
+
+  mirror_keeps_condition(a, b, carrier, condition)
   mirror_keeps_shortfall(a, b, carrier, condition, player)
   mirror_keeps_player(a, b, carrier, condition, player)
   measure.mirror_keeps_offside(a, b, carrier.team, player)
@@ -108,7 +126,7 @@ proof fn mirror_keeps_nearest(
   claim is_nearest(a, carrier, condition, player) == is_nearest(b, carrier, swapped, player)
 
   prove every other: Player {
-    is_candidate(a, carrier, condition, other) == is_candidate(b, carrier, swapped, other)
+    meets(a, carrier, condition, other) == meets(b, carrier, swapped, other)
       and measure.distance_squared(a.at(carrier), a.at(other))
         == measure.distance_squared(b.at(carrier), b.at(other))
   } by {
