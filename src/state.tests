@@ -1,4 +1,5 @@
 import random
+import ./measure
 
 fn definition(phrase: Str) -> Teaching {
   :define(phrase, conditions.parse("open") else panic("that's a condition"))
@@ -114,6 +115,21 @@ test "a call and its labels are found at either width under the second version's
     expect upgrade_call_width(saved_key) == key_of(typed)
     expect upgrade_label_width((saved_key, "es")) == (key_of(typed), "es")
   }
+}
+
+test "an answer that an earlier build saved is revealed with the players that a shout gets now" {
+  var state = State {}
+  state.teach(definition("time"))
+  shout_time(edit state)
+  for step in [QuizStep.save("x"), :ask("x", false)] { state.quiz(step) }
+
+  state.note_answer("bo", "time", Verdict {
+    is_right: true,
+    marks: [measure.Mark { player: :h10, role: :distant }],
+  })
+
+  state.quiz(:reveal_answers)
+  expect state.shout_count == 2 and state.shouts.get(2)?.verdict == state.shouts.get(1)?.verdict
 }
 
 // ## The rules
