@@ -153,7 +153,7 @@ fn State.reveal_answers(edit self) {
   for done, (learner, answer) in answers {
     invariant @shout_count == old @shout_count + done
     invariant every i in max(done - 1000, 0)..done {
-      is_verdict_of(@shouts.row(old @shout_count + 1 + i), answers[i], @board)
+      is_verdict_of(@shouts.row(old @shout_count + 1 + i), answers[i], old self)
     }
 
     invariant every name: Name {
@@ -164,13 +164,20 @@ fn State.reveal_answers(edit self) {
       }
     }
 
-    @announce(Shout { learner, phrase: answer.phrase, board: @board, verdict: answer.verdict })
+    verdict = @verdict_to_show(answer)
+    @announce(Shout { learner, phrase: answer.phrase, board: @board, verdict })
     @add_to_score(learner, answer.verdict)
   }
 
   @answers.clear()
   @is_asking = false
   @publish(@board.position)
+}
+
+// The players are pointed out afresh, since an earlier build may have chosen those that were saved.
+fn State.verdict_to_show(self, answer: Answer) -> Verdict {
+  call = @calls.get(key_of(answer.phrase)) else panic("no call is dropped during a question")
+  Verdict { ..answer.verdict, marks: judge.verdict(@board.position, call.conditions).marks }
 }
 
 // The answers become the next verdicts, of which 1,000 are kept, and each is scored.
@@ -181,7 +188,7 @@ spec fn is_revealed(before: State, after: State) -> Bool {
     and after.board.position == before.board.position
     and after.shout_count == before.shout_count + answers.size
     and (every i in max(answers.size - 1000, 0)..answers.size {
-      is_verdict_of(after.shouts.row(before.shout_count + 1 + i), answers[i], before.board)
+      is_verdict_of(after.shouts.row(before.shout_count + 1 + i), answers[i], before)
     })
     and (every learner: Name {
       is_scored(before, after, learner) and not after.answers.has(learner)
@@ -191,9 +198,12 @@ spec fn is_revealed(before: State, after: State) -> Bool {
     and identical(after.drills, before.drills)
 }
 
-spec fn is_verdict_of(kept: Shout?, given: (Name, Answer), board: Board) -> Bool {
+spec fn is_verdict_of(kept: Shout?, given: (Name, Answer), asked: State) -> Bool {
   (learner, answer) = given
-  kept == Shout { learner, phrase: answer.phrase, board, verdict: answer.verdict }
+  call = asked.calls.row(key_of(answer.phrase)) else return false
+  marks = judge.verdict(asked.board.position, call.conditions).marks
+  verdict = Verdict { is_right: answer.verdict.is_right, marks }
+  kept == Shout { learner, phrase: answer.phrase, board: asked.board, verdict }
 }
 
 // ## Scores
