@@ -390,6 +390,21 @@ test "the variety that shares the most parts is shown everywhere, until a shorte
   })
 }
 
+test "a label needs something to see, but only a call needs words" {
+  with_server(() => {
+    start_sample_lesson()
+    _ = join("Ana", "es")
+    for label in ["👈", "⏰", "👍🏽", "←", "!!"] {
+      expect send("tess", "LABEL es on your left = {label}")[0] == "OK"
+      expect receive("Ana")[2] == "FITS {label} | ¡solo!"
+    }
+
+    for line in ["LABEL es time = \u{200b}", "LABEL es time = \u{200f}", "DEFINE 👈 = open"] {
+      expect send("tess", line) == ["ERR bad_arguments"]
+    }
+  })
+}
+
 test "labels outlast a new definition, but not a drop" {
   with_server(() => {
     start_lesson()
