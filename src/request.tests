@@ -25,6 +25,34 @@ test "a call needs words, since all calls without any would be the same one" {
   expect parse("LABEL es right = {arrow}") == :teach(:label("right", "es", arrow))
 }
 
+fn is_accepted(line: Str) -> Bool {
+  _ = parse(line) catch _ { return false }
+  true
+}
+
+// Unicode's own list of the characters that have a property.
+fn chars_with(property: Str) -> Set<Char> {
+  var found = Set<Char>()
+  for range in (unicode.property_ranges(property) else panic("that's a property")).chunks(2) {
+    for code in range[0]..=range[1] { found.add(Char.of(u32(code)) else continue) }
+  }
+
+  found
+}
+
+test "any character that can be seen makes a label, and no other does" {
+  set_time_limit(120s)
+  blank_symbols = Set.of("\u{2800}\u{1d159}".char_list())  // empty Braille, and a null notehead
+  unseen = chars_with("White_Space").union(chars_with("Default_Ignorable_Code_Point"))
+  for c in chars_with("Assigned").union(unseen) {
+    is_barred = c.is_unsafe_to_print() or c is '|' | '='
+    is_label = not (is_barred or unseen.has(c) or blank_symbols.has(c))
+    for padding in ["", "\u{200b} "] {
+      expect (c, is_accepted("LABEL es a = {padding}{c}")) == (c, is_label)
+    }
+  }
+}
+
 test "a phrase that's kept is measured as typed, and one that finds a call at its usual width" {
   (usual, other) = each(("a", "ａ"), ("パ", "ﾊﾟ"))
   longest = other.repeat(120 / usual.size)
