@@ -41,6 +41,7 @@ None.
 - If two people move the same piece, the later move wins. All 22 players are always on the pitch, and may share a spot.
 - Anyone who can reach the port may join, under any name. Names aren't unique or checked, so two learners can have the same one.
 - Two calls may share a label, since one word may translate both. Each is judged by its own conditions.
+- A label needs one character that's neither a space nor invisible, so an emoji or `!!` will do. An empty Braille cell and a null notehead count as invisible. A blank label that an earlier build saved is kept.
 - Labels outlast a new definition of their call. A verdict has the call's latest label, which may not be the one on its board.
 - A bad first line or a wrong token closes the connection. After the first line, blank lines are ignored.
 - A client has a minute to join, and a minute to finish a line that it has begun. Otherwise it may stay silent. A last line with no line ending isn't run, and gets no reply.

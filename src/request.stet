@@ -4,7 +4,7 @@ import ./conditions
 import ./pitch { parse_meters, Piece, Player, Point }
 import ./refusal { Refusal }
 import ./state { QuizStep, Rearrangement, Teaching }
-import ./words { key_of, Language, Name, Phrase, Spelling }
+import ./words { key_of, Language, Name, Phrase, Spelling, VisiblePhrase }
 
 pub type Request =
   | join(Name, Language)
@@ -86,9 +86,8 @@ fn parse_define(arguments: Str) -> Request? {
 fn parse_label(arguments: Str) -> Request? {
   (language, rest) = arguments.trim().cut(' ')
   (phrase, label) = (try rest).cut('=')
-  :teach(
-    :label(try parse_spelling(phrase), try parse_language(language), try parse_phrase(try label))
-  )
+  visible = try VisiblePhrase.of(try parse_phrase(try label))
+  :teach(:label(try parse_spelling(phrase), try parse_language(language), visible))
 }
 
 fn parse_ask(arguments: Str) -> Request? {

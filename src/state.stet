@@ -7,7 +7,7 @@ import ./conditions { Conditions }
 import ./judge { Verdict }
 import ./pitch { are_mirrored, Piece, Point, Position }
 import ./refusal { Refusal }
-import ./words { covers, key_of, Language, Name, Phrase, share_parts, Spelling }
+import ./words { covers, key_of, Language, Name, Phrase, share_parts, Spelling, VisiblePhrase }
 
 const max_calls = 200
 const max_labels_per_call = 100
@@ -193,7 +193,7 @@ fn State.publish(edit self, position: Position) {
 
 pub type Teaching =
   | define(Phrase, Conditions)
-  | label(call: Spelling, language: Language, label: Phrase)
+  | label(call: Spelling, language: Language, label: VisiblePhrase)
   | drop(Spelling)
 
 // This makes a new board too, since each board lists the calls that fit.

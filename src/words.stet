@@ -25,8 +25,11 @@ spec fn ends_part(tag: Language, at: Int) -> Bool {
   at == tag.size or (0 <= at < tag.size and tag[at] == '-')
 }
 
-// The words of a call, in any language.
+// The words of a call, in any language. This is saved, so it has to allow all that it ever has.
 pub type Phrase = Text where is_phrase(it)
+
+// A label that a tutor gives. One that an earlier build saved may be blank.
+pub type VisiblePhrase = Phrase where it.char_list().any(is_visible)
 
 // A phrase that's only typed to find a call. It isn't kept, and its width may make it take more
 // bytes than the call's own phrase could.
@@ -83,7 +86,10 @@ fn usual_form(c: Char) -> Text {
 fn is_phrase(text: Str) -> Bool { text.size <= max_phrase_size and is_wording(text) }
 
 fn is_spelling(text: Str) -> Bool {
-  text.char_list().sum(usual_size) <= max_phrase_size and is_wording(text)
+  chars = text.char_list()
+  chars.sum(usual_size) <= max_phrase_size
+    and is_wording(text)
+    and (key_of(text) != "" or chars.any(unicode.is_default_ignorable))
 }
 
 // A half-width voicing mark adds nothing, since at full width it's part of its letter.
@@ -91,10 +97,14 @@ fn usual_size(c: Char) -> Int {
   if c is 'ﾞ' | 'ﾟ' { 0 } else { usual_form(c).size }
 }
 
-// It needs words, unless it has an invisible character, as an emoji that's used as a label may.
 fn is_wording(text: Str) -> Bool {
   chars = text.char_list()
-  chars.all(is_safe_to_show) and (key_of(text) != "" or chars.any(unicode.is_default_ignorable))
+  chars.all(is_safe_to_show) and not chars.all(is_blank)
+}
+
+// Unicode calls an empty Braille cell and a null notehead symbols, but they're drawn as nothing.
+fn is_visible(c: Char) -> Bool {
+  not (is_blank(c) or unicode.is_default_ignorable(c) or c is '\u{2800}' | '\u{1d159}')
 }
 
 fn is_name(text: Str) -> Bool {
@@ -113,7 +123,7 @@ fn is_blank(c: Char) -> Bool { unicode.trim("{c}").is_empty() }
 expect Name.of("Müller") is not none
 expect Name.of(each("", "a b", "a\u{a0}b", "a|b", "a\rb", "a\u{202e}b", "a".repeat(65))) is none
 expect Language.of(each("", "ES", "e s")) is none
-expect Phrase.of(each("", "?!", "a | b", "a = b", "a\nb", "a".repeat(121))) is none
+expect Phrase.of(each("", " ", "a | b", "a = b", "a\nb", "a".repeat(121))) is none
 expect key_of(each("man on", "MAN ON!", "man-on", "Man\u{3000}on")) == "manon"
 expect key_of("¡Giraté!") == key_of("girate\u{301}")
 expect key_of("giraté") != key_of("girate")

@@ -87,12 +87,13 @@ test "no character's case matters, and no invisible one counts" {
   }
 }
 
-test "any character but a space, punctuation or a symbol makes a phrase, as saved ones rely on" {
+test "any character but a space makes a phrase, as saved ones rely on" {
   for code in 0..=0x10ffff {
     c = Char.of(u32(code)) else continue
     if not is_safe_to_show(c) { continue }
-    expect is_phrase("{c}") == not (is_blank(c) or unicode.is_punctuation_or_symbol(c))
-    expect usual_size(c) <= c.utf8_size()  // So every phrase is a spelling too.
+    expect is_phrase("{c}") == not is_blank(c)
+    expect is_spelling("{c}") == not (is_blank(c) or unicode.is_punctuation_or_symbol(c))
+    expect usual_size(c) <= c.utf8_size()  // So no call's phrase is too long to be a spelling.
   }
 }
 
