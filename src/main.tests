@@ -631,6 +631,32 @@ test "a call of any size up to the limit is shouted, labeled and dropped at any 
   })
 }
 
+// ## Pasted text
+
+test "direction marks are dropped from a phrase or a label, and refused in a name" {
+  with_server(() => {
+    start_sample_lesson()
+    _ = join("Omar", "ar")
+    (before, after) = each(("\u{200f}", "\u{200f}"), ("\u{202b}", "\u{202c}"))
+    expect send("tess", "LABEL ar time = {before}وقت{after}")[0] == "OK"
+    expect receive("Omar")[2] == "FITS on your left | وقت"
+    expect send("Omar", "SHOUT 29 time\u{200e}")[0] == "OK right"
+    expect send("other", "JOIN Omar\u{200f} ar") == ["ERR bad_arguments"]
+  })
+}
+
+test "a byte order mark is ignored at the start of any line, even a blank one" {
+  with_server(() => {
+    start_sample_lesson()
+    expect send("Zoe", "\u{feff}JOIN Zoe fr")[0] == "OK"
+    expect send("tess", "\u{feff}DEFINE hold = no open")[0] == "OK"
+    expect send("tess", "\u{feff}\r").is_empty()
+    for line in ["\u{feff}\u{feff}SCORES", " \u{feff}SCORES", "\u{feff}\u{feff}"] {
+      expect send("tess", line) == ["ERR unknown_command"]
+    }
+  })
+}
+
 // ## Drills
 
 test "drills match exactly, are listed in byte order, and outlast a power failure" {
