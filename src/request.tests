@@ -1,3 +1,5 @@
+import random
+
 expect parse(" join Ana ES ") == :join("Ana", "es")
 
 expect parse("MOVE ball -34 52.5 H8 0.1 -0")
@@ -64,6 +66,54 @@ test "a phrase that's kept is measured as typed, and one that finds a call at it
     "LABEL es time = {longest}",
   ] {
     expect parse(line) fails Refusal.bad_arguments
+  }
+}
+
+// Returns what a line asks for, or why it's refused.
+fn outcome(line: Str) -> (Request?, Refusal?) {
+  request = parse(line) catch reason { return (none, reason) }
+  (request, none)
+}
+
+const phrases: List<Text> = [
+  "man on",
+  " وقت ",
+  "e\u{301}",
+  "👈",
+  "?!",
+  "\u{200b}",
+  "a\u{2028}b",
+  "",
+  "a".repeat(120),
+  "a".repeat(121),
+]
+
+// Each # is a phrase or a label.
+const wordy_lines: List<Text> = ["SHOUT 1 #", "DEFINE # = open", "LABEL ar # = #", "DROP #"]
+
+test "pasted text is read as if its direction marks and byte order mark weren't there" (seed: u64) {
+  var rng = random.new(seed)
+  marks = chars_with("Bidi_Control").keys()
+  for line in wordy_lines + ["JOIN Ana es", "MOVE ball 1 2", "TUTOR x", " SCORES", "HELLO"] {
+    var typed = "", pasted: Text = if rng.below(2) == 0 { "\u{feff}" } else { "" }
+    for c in line.chars {
+      text = if c == '#' { " {phrases[rng.below(phrases.size)]} " } else { "{c}" }
+      typed.add(text)
+      for letter in text.chars {
+        while c == '#' and rng.below(3) == 0 { pasted.push_char(marks[rng.below(marks.size)]) }
+        pasted.push_char(letter)
+      }
+    }
+
+    expect outcome(pasted) == outcome(typed)
+  }
+}
+
+test "no name can have a direction mark" {
+  for mark in chars_with("Bidi_Control") {
+    for line in ["JOIN a{mark} ar", "SAVE {mark}a", "FORGET a{mark}b", "ASK a{mark}"] {
+      expect parse(line) fails Refusal.bad_arguments
+    }
   }
 }
 
