@@ -21,7 +21,8 @@ None.
 
 ## Other rules that a user would notice
 - With no question open, the board shows the meanings that fit before a learner answers. The exercise is to shout the club's words for one.
-- A phrase matches whatever its case, width, spacing, punctuation, symbols and invisible characters. So `DEFINE time?` replaces `Time!`, and a call can't be only emoji. Accents count, but the dot of an i doesn't, since Turkish and English pair the capitals differently. Japanese voicing marks count too, hiragana differs from katakana, and `²` and `②` aren't `2`. Phrases and labels are shown just as the tutor typed them.
+- A phrase matches whatever its case, width, spacing, punctuation, symbols and invisible characters. So `DEFINE time?` replaces `Time!`, and a call can't be only emoji. Accents count, but the dot of an i doesn't, since Turkish and English pair the capitals differently. Japanese voicing marks count too, hiragana differs from katakana, and `²` and `②` aren't `2`. Phrases and labels are shown just as the tutor typed them, but for direction marks.
+- A character that only sets the direction of text is dropped from a phrase or a label, before that's measured. A name with one is refused. One byte order mark at the start of a line is ignored. Both count toward the line's size.
 - Voicing marks have two limits. The free-standing `゛` and `゜` are symbols, so they're ignored: `ハ゛ック` finds `ハック`, while `ﾊﾞｯｸ` finds `バック`. And straight after `İ`, or a Greek letter with an iota below it, `ﾞ` and its full-width form make different calls.
 - The server won't start on a data folder in which two calls match each other, as an early build's `İleri` and `ileri` may, or its `ｔｉｍｅ` and `time`. It changes nothing, so `DROP` one with the build that saved them.
 - A shout that isn't one of the club's phrases gets `unknown_call`, even if its board listed a call that's since been dropped, and nobody else hears of it.
@@ -45,4 +46,4 @@ None.
 - Labels outlast a new definition of their call. A verdict has the call's latest label, which may not be the one on its board.
 - A bad first line or a wrong token closes the connection. After the first line, blank lines are ignored.
 - A client has a minute to join, and a minute to finish a line that it has begun. Otherwise it may stay silent. A last line with no line ending isn't run, and gets no reply.
-- The limits are 200 drills, 500 names with a score or a waiting answer, 200 calls, 8 conditions and 100 labels for each, and in bytes, 1,024 for a line, 120 for a phrase, 64 for a learner's or a drill's name and 35 for a language. `DEFINE`'s phrase and a label are measured as typed. A phrase that finds a call, in `SHOUT`, `LABEL` or `DROP`, is measured at its usual width, so the longest call is found at either. A name has no spaces, and no name or phrase has `|`, `=`, a control character or a mark that changes the direction of text.
+- The limits are 200 drills, 500 names with a score or a waiting answer, 200 calls, 8 conditions and 100 labels for each, and in bytes, 1,024 for a line, 120 for a phrase, 64 for a learner's or a drill's name and 35 for a language. `DEFINE`'s phrase and a label are measured as typed. A phrase that finds a call, in `SHOUT`, `LABEL` or `DROP`, is measured at its usual width, so the longest call is found at either. A name has no spaces, and no name or phrase has `|`, `=` or a control character.

@@ -172,6 +172,7 @@ The proofs also trust the libraries for the store, the token check and the socke
 - Generated lessons run on the whole server, and each line that two learners get is compared with a model, including an explanation and a shout of every call for every board.
 - So do lessons with questions, through power failures, with the scores and an explanation compared after each step, and an earlier board tried during each question.
 - Phrases match in any case, width, spacing and punctuation, in several alphabets, and differ if their letters do. A call of any size is found at either width, as is one under a key that an earlier build saved.
+- A request is read the same with direction marks in its phrase or label, or a byte order mark before it. Every assigned character is tried as a label.
 - A confirmed `DEFINE`, `LABEL` or `DROP` survives crashes, power failures and a failing disk, and a `MOVE` survives a power failure. A refused request changes nothing.
 - An answer counts once and a reveal is all or nothing, through crashes, power failures and a failing disk, and when answers, moves and reveals race. A shout that races with `ASK` is shown before the question, or refused. Drills and cleared scores outlast a restart.
 - An explanation is unchanged by a drag or a shout that races with it, and a question's board is refused until its reveal is on disk.

@@ -1,10 +1,9 @@
 // Parses a line from a client.
-import unicode
 import ./conditions
 import ./pitch { parse_meters, Piece, Player, Point }
 import ./refusal { Refusal }
 import ./state { QuizStep, Rearrangement, Teaching }
-import ./words { key_of, Language, Name, Phrase, Spelling, VisiblePhrase }
+import ./words { key_of, Language, Name, Phrase, Spelling, tidied, VisiblePhrase }
 
 pub type Request =
   | join(Name, Language)
@@ -18,8 +17,13 @@ pub type Request =
   | list_drills
   | list_scores
 
+pub fn is_blank(line: [u8]) -> Bool { content_of(line).is_empty() }
+
+// An editor may begin a lesson's file with a byte order mark, and files may be sent in a row.
+fn content_of(line: [u8]) -> [u8] { (line.strip_prefix("\u{feff}") else line).trim() }
+
 pub fn parse(line: [u8]) -> Request {
-  (verb, rest) = line.trim().cut(' ')
+  (verb, rest) = content_of(line).cut(' ')
   arguments = (rest else []).utf8() else fail Refusal.bad_arguments
   request: Request? = match verb.upper_ascii().utf8_lossy() {
     "JOIN" => parse_join(arguments)
@@ -98,6 +102,6 @@ fn parse_ask(arguments: Str) -> Request? {
   }
 }
 
-fn parse_phrase(text: Str) -> Phrase? { Phrase.of(unicode.trim(text)) }
+fn parse_phrase(text: Str) -> Phrase? { Phrase.of(tidied(text)) }
 
-fn parse_spelling(text: Str) -> Spelling? { Spelling.of(unicode.trim(text)) }
+fn parse_spelling(text: Str) -> Spelling? { Spelling.of(tidied(text)) }

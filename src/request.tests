@@ -1,4 +1,5 @@
 import random
+import unicode
 
 expect parse(" join Ana ES ") == :join("Ana", "es")
 

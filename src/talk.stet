@@ -58,7 +58,7 @@ pub fn handle_connection(edit connection: listener.Connection, tutors: config.To
     invariant if session.is_tutor { auth_throttle.verify_token_text returned :valid(_) }
 
     line = session.next_line(edit connection)
-    if line.trim().is_empty() { continue }
+    if request.is_blank(line) { continue }
 
     reply = session.run(request.parse(line), connection.socket, tutors) catch e {
       match e {

@@ -35,6 +35,21 @@ pub type VisiblePhrase = Phrase where it.char_list().any(is_visible)
 // bytes than the call's own phrase could.
 pub type Spelling = Text where is_spelling(it)
 
+// Drops the direction marks that pasted text often has, and then the space at either end.
+pub fn tidied(typed: Str) -> Text {
+  var kept = ""
+  for c in typed.chars {
+    if not is_direction_mark(c) { kept.push_char(c) }
+  }
+
+  unicode.trim(kept)
+}
+
+// These have Unicode's property Bidi_Control.
+fn is_direction_mark(c: Char) -> Bool {
+  c is '\u{61c}' | '\u{200e}' | '\u{200f}' | '\u{202a}'..='\u{202e}' | '\u{2066}'..='\u{2069}'
+}
+
 // Two phrases are the same call if they differ only in case, width, spacing, punctuation, symbols
 // and characters that can't be seen. Keys are saved, so changing this needs a new version of them.
 pub fn key_of(phrase: Str) -> Text {
