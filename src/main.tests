@@ -600,6 +600,26 @@ test "a label finds its call at another width, and is shown as it was typed" {
   })
 }
 
+test "a long call is found with full-width spaces between its full-width words" {
+  with_server(() => {
+    start_sample_lesson()
+    phrase = "get it out of your feet and hit it long to the big man up top as soon as it is on"
+    teach("DEFINE {phrase} = open")
+    wide = phrase.char_list()
+      .map(c => {
+        if c == ' ' {
+          "\u{3000}"
+        } else {
+          "{Char.of(u32(Int(c) + 0xfee0)) else panic("it's wide")}"
+        }
+      })
+      .join("")
+
+    expect send("tess", "SHOUT 30 {wide}")[0] == "OK right"
+    for line in ["LABEL es {wide} = largo", "DROP {wide}"] { teach(line) }
+  })
+}
+
 // Each is a letter's shortest spelling, and then the one at its other width.
 const widths: List<(Text, Text)> = [
   ("a", "ａ"),
