@@ -116,6 +116,34 @@ test "no letter's or digit's width matters" {
   }
 }
 
+fn chars_from(first: Int, last: Int) -> Text {
+  var chars = ""
+  for code in first..=last {
+    chars.push_char(Char.of(u32(code)) else panic("that's a character"))
+  }
+
+  chars
+}
+
+// With width_pairs, these are all of Unicode's <wide> and <narrow> characters.
+const other_width_pairs: List<(Text, Text)> = [
+  ("\u{3000}\u{ffa0}", " \u{3164}"),
+  (chars_from(0xff01, 0xff5e), chars_from(0x21, 0x7e)),
+  ("｟｠｡｢｣､･", "⦅⦆。「」、・"),
+  ("￠￡￢￣￤￥￦￨￩￪￫￬￭￮", "¢£¬¯¦¥₩│←↑→↓■○"),
+]
+
+test "no character's width changes whether a phrase is short enough to find a call" {
+  for (others, usual) in width_pairs + other_width_pairs {
+    for i, c in others.char_list() {
+      if c is 'ﾞ' | 'ﾟ' { continue }  // At its usual width, a voicing mark is part of its letter.
+      longest = "a{c}" + "a".repeat(119 - usual.char_list()[i].utf8_size())
+      expect is_spelling(longest)
+      expect not is_spelling("{longest}a")
+    }
+  }
+}
+
 test "what differs in more than width is still another call" {
   (one, another) = each(("ㄱㅏ", "가"), ("ﾡￂ", "가"), ("ª", "a"), ("Ⅳ", "iv"), ("½", "12"))
   expect key_of(one) != key_of(another)
