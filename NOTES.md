@@ -46,4 +46,4 @@ None.
 - Labels outlast a new definition of their call. A verdict has the call's latest label, which may not be the one on its board.
 - A bad first line or a wrong token closes the connection. After the first line, blank lines are ignored.
 - A client has a minute to join, and a minute to finish a line that it has begun. Otherwise it may stay silent. A last line with no line ending isn't run, and gets no reply.
-- The limits are 200 drills, 500 names with a score or a waiting answer, 200 calls, 8 conditions and 100 labels for each, and in bytes, 1,024 for a line, 120 for a phrase, 64 for a learner's or a drill's name and 35 for a language. `DEFINE`'s phrase and a label are measured as typed. A phrase that finds a call, in `SHOUT`, `LABEL` or `DROP`, is measured at its usual width, so the longest call is found at either. A name has no spaces, and no name or phrase has `|`, `=` or a control character.
+- The limits are 200 drills, 500 names with a score or a waiting answer, 200 calls, 8 conditions and 100 labels for each, and in bytes, 1,024 for a line, 120 for a phrase, 64 for a learner's or a drill's name and 35 for a language. `DEFINE`'s phrase and a label are measured as typed. A phrase that finds a call, in `SHOUT`, `LABEL` or `DROP`, is measured at its usual width, spaces included, so the longest call is found at either. A name has no spaces, and no name or phrase has `|`, `=` or a control character.

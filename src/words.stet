@@ -107,9 +107,13 @@ fn is_spelling(text: Str) -> Bool {
     and (key_of(text) != "" or chars.any(unicode.is_default_ignorable))
 }
 
-// A half-width voicing mark adds nothing, since at full width it's part of its letter.
 fn usual_size(c: Char) -> Int {
-  if c is 'ﾞ' | 'ﾟ' { 0 } else { usual_form(c).size }
+  match c {
+    'ﾞ' | 'ﾟ' => 0          // At full width, a voicing mark is part of its letter.
+    '\u{3000}' => " ".size  // The full-width space is outside the block of forms.
+    '￣' => "¯".size        // NFKC would go on to split this into a space and an accent.
+    else => usual_form(c).size
+  }
 }
 
 fn is_wording(text: Str) -> Bool {
