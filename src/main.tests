@@ -453,6 +453,22 @@ test "the right words are heard with Turkish capitals, or with characters that c
   })
 }
 
+test "an apostrophe that Unicode calls a letter is punctuation too" {
+  with_server(() => {
+    start_sample_lesson()
+    teach("DEFINE м'яч = open")
+    expect send("tess", "SHOUT 30 м\u{2bc}яч")[0] == "OK right"
+    teach("DEFINE м\u{2bc}яч = no open")
+    expect send("tess", "CALLS").count(line => line.starts_with("CALL ")) == 8
+
+    teach("DEFINE to\u{2018}p = open")
+    expect send("tess", "SHOUT 32 to\u{2bb}p")[0] == "OK right"
+    for line in ["DEFINE \u{2bc} = open", "SHOUT 32 \u{2bc}", "SHOUT 32 '"] {
+      expect send("tess", line) == ["ERR bad_arguments"]
+    }
+  })
+}
+
 test "a shout is judged against the board that was on screen, and not the latest" {
   with_server(() => {
     start_lesson()
