@@ -76,6 +76,25 @@ test "two phrases are the same call exactly when they have the same letters" (se
   }
 }
 
+const apostrophes =
+  "'`´\u{2018}\u{2019}\u{2032}\u{ff07}\u{2b9}\u{2ba}\u{2bb}\u{2bc}\u{2bd}\u{2be}\u{2bf}"
+
+// One may even come between a letter and its accent.
+test "apostrophes of any kind, anywhere in a phrase, leave it the same call" (seed: u64) {
+  var rng = random.new(seed)
+  kinds = apostrophes.char_list().map(c => "{c}")
+  for _ in 0..20 {
+    plain = draw_spelling(edit rng, draw_letters(edit rng))
+    var typed = pick(edit rng, kinds)
+    for c in plain.chars {
+      typed.push_char(c)
+      while rng.below(2) == 0 { typed.add(pick(edit rng, kinds)) }
+    }
+
+    expect key_of(typed) == key_of(plain)
+  }
+}
+
 test "no character's case matters, and no invisible one counts" {
   for code in 0..=0x10ffff {
     c = Char.of(u32(code)) else continue
