@@ -11,7 +11,7 @@ None.
 5. Everyone sees each verdict, and the players that made the call right or wrong. A player is only called `distant` if the range is all that kept him from counting.
 6. Only the tutor can change the calls, and a change that was confirmed is never lost.
 7. If a call has a label in any variety of my language, I'm shown one, and never another language's. A label for my own tag, or a shortening of it, always comes first.
-8. The width at which I type a call never changes its verdict, within the limits on voicing marks below.
+8. The width at which I type a call never changes its verdict, within the limits on voicing marks below. Within the limits on size, nor does a direction mark, or my choice of apostrophe, with the one limit below.
 9. While a question is open, no request gets me a verdict or an explanation, for any board. Until the reveal, nothing that I'm sent about the question's board tells me which calls fit, what anyone else answered, or whether I was right.
 10. My first answer to a question counts exactly once, however I reconnect and whenever the server stops. My score is just the total of my revealed answers since it was last cleared.
 11. My answer gets the verdict that the same shout would get on that position with no question open, and at the reveal everyone sees it.
@@ -21,10 +21,12 @@ None.
 
 ## Other rules that a user would notice
 - With no question open, the board shows the meanings that fit before a learner answers. The exercise is to shout the club's words for one.
-- A phrase matches whatever its case, width, spacing, punctuation, symbols and invisible characters. So `DEFINE time?` replaces `Time!`, and a call can't be only emoji. Accents count, but the dot of an i doesn't, since Turkish and English pair the capitals differently. Japanese voicing marks count too, hiragana differs from katakana, and `²` and `②` aren't `2`. Phrases and labels are shown just as the tutor typed them, but for direction marks.
+- A phrase matches whatever its case, width, spacing, punctuation, symbols and invisible characters. The apostrophes from U+02B9 to U+02BF, such as `ʼ`, count as punctuation. So `DEFINE time?` replaces `Time!`, and a call can't be only emoji. Accents count, but the dot of an i doesn't, since Turkish and English pair the capitals differently. Japanese voicing marks count too, hiragana differs from katakana, and `²` and `②` aren't `2`. Phrases and labels are shown just as the tutor typed them, but for direction marks.
 - A character that only sets the direction of text is dropped from a phrase or a label, before that's measured. A name with one is refused. One byte order mark at the start of a line is ignored. Both count toward the line's size.
 - Voicing marks have two limits. The free-standing `゛` and `゜` are symbols, so they're ignored: `ハ゛ック` finds `ハック`, while `ﾊﾞｯｸ` finds `バック`. And straight after `İ`, or a Greek letter with an iota below it, `ﾞ` and its full-width form make different calls.
-- The server won't start on a data folder in which two calls match each other, as an early build's `İleri` and `ileri` may, or its `ｔｉｍｅ` and `time`. It changes nothing, so `DROP` one with the build that saved them.
+- Apostrophes have one limit. Those from U+02B9 to U+02BF can make a different call than `'` does, if `İ` or a Greek letter with an iota below it is given a further accent. Otherwise a saved call might not be found.
+- A call that an earlier build saved as only such an apostrophe is kept. Until it's dropped, any phrase with no words finds it.
+- The server won't start on a data folder in which two calls match each other, as an early build's `İleri` and `ileri` may, or its `ｔｉｍｅ` and `time`, or its `mʼa` and `m'a`. It changes nothing, so `DROP` one with the build that saved them.
 - A shout that isn't one of the club's phrases gets `unknown_call`, even if its board listed a call that's since been dropped, and nobody else hears of it.
 - You get the label whose tag is closest to yours: `zh-hant-tw` tries that, then `zh-hant`, then `zh`. If there's none, you get another variety's, even in another script: of the tags with the same first part as yours, the one that shares the most leading parts, and after a tie the first in ASCII order. Parts only match whole, so `den` isn't a variety of `de`. Failing that, the call is shown in the club's words.
 - You can shout for, or `EXPLAIN`, any of the last 10,000 boards that your connection was sent, and for no other. So after reconnecting, use the new board.

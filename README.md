@@ -171,11 +171,11 @@ The proofs also trust the libraries for the store, the token check and the socke
 - Pressure, lanes, directions, `MARKS` and the players of right and wrong verdicts are compared with a plain model, src/model.tests, for both teams and for calls of several conditions.
 - Generated lessons run on the whole server, and each line that two learners get is compared with a model, including an explanation and a shout of every call for every board.
 - So do lessons with questions, through power failures, with the scores and an explanation compared after each step, and an earlier board tried during each question.
-- Phrases match in any case, width, spacing and punctuation, in several alphabets, and differ if their letters do. A call of any size is found at either width, as is one under a key that an earlier build saved.
+- Phrases match in any case, width, spacing and punctuation, with any apostrophe, in several alphabets, and differ if their letters do. A call of any size is found at either width, as is one under a key that an earlier build saved.
 - A request is read the same with direction marks in its phrase or label, or a byte order mark before it. Every assigned character is tried as a label.
 - A confirmed `DEFINE`, `LABEL` or `DROP` survives crashes, power failures and a failing disk, and a `MOVE` survives a power failure. A refused request changes nothing.
 - An answer counts once and a reveal is all or nothing, through crashes, power failures and a failing disk, and when answers, moves and reveals race. A shout that races with `ASK` is shown before the question, or refused. Drills and cleared scores outlast a restart.
 - An explanation is unchanged by a drag or a shout that races with it, and a question's board is refused until its reveal is on disk.
 - In a sample question, what a learner is sent before the reveal is the same whatever fits, whatever was answered and whatever the drill is called.
 - In a sample lesson, what a learner is sent is the same whatever the tutor's token is.
-- test/run.py runs the built server with 200 calls, 200 drills, 500 answers and 100 learners at once, and on a data folder from before there were questions.
+- test/run.py runs the built server with 200 calls, 200 drills, 500 answers and 100 learners at once, and on data folders that earlier builds left.

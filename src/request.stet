@@ -22,7 +22,8 @@ pub fn is_blank(line: [u8]) -> Bool { content_of(line).is_empty() }
 // An editor may begin a lesson's file with a byte order mark, and files may be sent in a row.
 fn content_of(line: [u8]) -> [u8] { (line.strip_prefix("\u{feff}") else line).trim() }
 
-pub fn parse(line: [u8]) -> Request {
+// Punctuation alone is refused as a call's name, unless an earlier build saved a call like that.
+pub fn parse(line: [u8], has_wordless_call: Bool = false) -> Request {
   (verb, rest) = content_of(line).cut(' ')
   arguments = (rest else []).utf8() else fail Refusal.bad_arguments
   request: Request? = match verb.upper_ascii().utf8_lossy() {
@@ -30,13 +31,13 @@ pub fn parse(line: [u8]) -> Request {
     "MOVE" => parse_move(arguments)
     "MIRROR" => if arguments.is_blank() { :rearrange(:mirror) } else { none }
     "RESET" => if arguments.is_blank() { :rearrange(:reset) } else { none }
-    "SHOUT" => parse_shout(arguments)
+    "SHOUT" => parse_shout(arguments, has_wordless_call)
     "EXPLAIN" => arguments.trim().to_int().map(board => :explain(board))
     "CALLS" => if arguments.is_blank() { :list_calls } else { none }
     "TUTOR" => :tutor(arguments.trim())
     "DEFINE" => parse_define(arguments)
-    "LABEL" => parse_label(arguments)
-    "DROP" => parse_spelling(arguments).map(phrase => :teach(:drop(phrase)))
+    "LABEL" => parse_label(arguments, has_wordless_call)
+    "DROP" => parse_spelling(arguments, has_wordless_call).map(phrase => :teach(:drop(phrase)))
     "SAVE" => Name.of(arguments.trim()).map(drill => :quiz(:save(drill)))
     "FORGET" => Name.of(arguments.trim()).map(drill => :quiz(:forget(drill)))
     "DRILLS" => if arguments.is_blank() { :list_drills } else { none }
@@ -76,9 +77,9 @@ fn parse_point(x: Str, y: Str) -> Point? {
   Point { x: try pitch.X.of(try parse_meters(x)), y: try pitch.Y.of(try parse_meters(y)) }
 }
 
-fn parse_shout(arguments: Str) -> Request? {
+fn parse_shout(arguments: Str, has_wordless_call: Bool) -> Request? {
   (board, phrase) = arguments.trim().cut(' ')
-  :shout(try board.to_int(), try parse_spelling(try phrase))
+  :shout(try board.to_int(), try parse_spelling(try phrase, has_wordless_call))
 }
 
 fn parse_define(arguments: Str) -> Request? {
@@ -87,11 +88,13 @@ fn parse_define(arguments: Str) -> Request? {
   :teach(:define(try parse_phrase(phrase), try conditions.parse(try definition)))
 }
 
-fn parse_label(arguments: Str) -> Request? {
+fn parse_label(arguments: Str, has_wordless_call: Bool) -> Request? {
   (language, rest) = arguments.trim().cut(' ')
   (phrase, label) = (try rest).cut('=')
   visible = try VisiblePhrase.of(try parse_phrase(try label))
-  :teach(:label(try parse_spelling(phrase), try parse_language(language), visible))
+  :teach(
+    :label(try parse_spelling(phrase, has_wordless_call), try parse_language(language), visible)
+  )
 }
 
 fn parse_ask(arguments: Str) -> Request? {
@@ -104,4 +107,7 @@ fn parse_ask(arguments: Str) -> Request? {
 
 fn parse_phrase(text: Str) -> Phrase? { Phrase.of(tidied(text)) }
 
-fn parse_spelling(text: Str) -> Spelling? { Spelling.of(tidied(text)) }
+fn parse_spelling(text: Str, has_wordless_call: Bool) -> Spelling? {
+  spelling = try Spelling.of(tidied(text))
+  if words.is_only_punctuation(spelling) and not has_wordless_call { none } else { spelling }
+}

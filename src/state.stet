@@ -36,8 +36,15 @@ pub type State {
 }
 
 pub State is store.Tables {
-  calls as store.key_version(2, by: upgrade_call_key).key_version(3, by: upgrade_call_width)
-  labels as store.key_version(2, by: upgrade_label_key).key_version(3, by: upgrade_label_width)
+  calls as store
+    .key_version(2, by: upgrade_call_key)
+    .key_version(3, by: upgrade_call_width)
+    .key_version(4, by: upgrade_call_apostrophes)
+
+  labels as store
+    .key_version(2, by: upgrade_label_key)
+    .key_version(3, by: upgrade_label_width)
+    .key_version(4, by: upgrade_label_apostrophes)
 }
 
 // The first version's keys weren't loosened.
@@ -50,6 +57,13 @@ fn upgrade_call_width(key: Text) -> Text? { words.at_usual_width(key) }
 
 fn upgrade_label_width(key: (Text, Language)) -> (Text, Language)? {
   (words.at_usual_width(key.0), key.1)
+}
+
+// The third version's keys kept the apostrophes that Unicode calls letters.
+fn upgrade_call_apostrophes(key: Text) -> Text? { words.without_apostrophes(key) }
+
+fn upgrade_label_apostrophes(key: (Text, Language)) -> (Text, Language)? {
+  (words.without_apostrophes(key.0), key.1)
 }
 
 pub fn State.new() -> State { State {} }
@@ -123,7 +137,9 @@ pub spec fn State.is_valid(self) -> Bool {
 // Each call is kept under its own key, and is no newer than the board.
 spec fn State.has_valid_calls(self) -> Bool {
   every key: Text {
-    if @calls.row(key) is some(call) { key == key_of(call.phrase) and call.since <= @board.number }
+    if @calls.row(key) is some(call) {
+      key_of(call.phrase) returns _ and key == key_of(call.phrase) and call.since <= @board.number
+    }
   }
 }
 

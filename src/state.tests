@@ -117,6 +117,20 @@ test "a call and its labels are found at either width under the second version's
   }
 }
 
+test "a call and its labels are found with any apostrophe under the third version's keys" {
+  (phrase, retyped, saved_key) = each(
+    ("М\u{2bc}яч!", "м'яч", "м\u{2bc}яч"),
+    ("Man on!", "man\u{2bb}on", "manon"),
+    ("\u{149}", "'n", "\u{2bc}n"),
+    ("e\u{2bc}\u{301}", "e'\u{301}", "e\u{2bc}\u{301}"),
+    ("\u{2bc}", "'", "\u{2bc}"),
+  )
+  for typed in [phrase, retyped] {
+    expect upgrade_call_apostrophes(saved_key) == key_of(typed)
+    expect upgrade_label_apostrophes((saved_key, "es")) == (key_of(typed), "es")
+  }
+}
+
 test "an answer that an earlier build saved is revealed with the players that a shout gets now" {
   var state = State {}
   state.teach(definition("time"))

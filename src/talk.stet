@@ -60,7 +60,8 @@ pub fn handle_connection(edit connection: listener.Connection, tutors: config.To
     line = session.next_line(edit connection)
     if request.is_blank(line) { continue }
 
-    reply = session.run(request.parse(line), connection.socket, tutors) catch e {
+    has_wordless_call = database.state().calls.has("")
+    reply = session.run(request.parse(line, has_wordless_call), connection.socket, tutors) catch e {
       match e {
         // Each guess at a token costs a new connection.
         Refusal(:bad_token) => return connection.send("ERR bad_token\n")

@@ -58,7 +58,7 @@ pub fn key_of(phrase: Str) -> Text {
     if not is_blank(c) and not unicode.is_punctuation_or_symbol(c) { letters.push_char(c) }
   }
 
-  at_usual_width(loosened(unicode.name_key(letters)))
+  without_apostrophes(at_usual_width(loosened(unicode.name_key(letters))))
 }
 
 // Drops what name_key tells apart and a learner can't: invisible characters, and the dot of an i.
@@ -72,7 +72,7 @@ pub fn loosened(name_key: Str) -> Text {
   unicode.nfc(unicode.nfd(visible).replace("ı", "i").replace("i\u{307}", "i"))
 }
 
-// This is the last step in making a key, so that it also upgrades one that was saved without it.
+// This step follows the loosening, so that it also upgrades a key that was saved without it.
 pub fn at_usual_width(loosened_key: Str) -> Text {
   if not loosened_key.char_list().any(is_width_form) { return loosened_key }
 
@@ -81,6 +81,20 @@ pub fn at_usual_width(loosened_key: Str) -> Text {
 
   unicode.nfc(usual)  // This joins each voicing mark or accent to its letter.
 }
+
+// This is the last step in making a key, so that it also upgrades one that was saved without it.
+pub fn without_apostrophes(usual_key: Str) -> Text {
+  var letters = ""
+  for c in usual_key.chars {
+    if not is_letter_apostrophe(c) { letters.push_char(c) }
+  }
+
+  // One may have stood between a letter and its accent.
+  if letters.size == usual_key.size { letters } else { loosened(letters) }
+}
+
+// Unicode files these under letters, but they look like punctuation.
+fn is_letter_apostrophe(c: Char) -> Bool { c is '\u{2b9}'..='\u{2bf}' }
 
 // Unicode's block of half-width and full-width forms. Outside it, NFKC would drop more than width.
 fn is_width_form(c: Char) -> Bool { c is '\u{ff00}'..='\u{ffef}' }
@@ -101,10 +115,11 @@ fn usual_form(c: Char) -> Text {
 fn is_phrase(text: Str) -> Bool { text.size <= max_phrase_size and is_wording(text) }
 
 fn is_spelling(text: Str) -> Bool {
-  chars = text.char_list()
-  chars.sum(usual_size) <= max_phrase_size
-    and is_wording(text)
-    and (key_of(text) != "" or chars.any(unicode.is_default_ignorable))
+  text.char_list().sum(usual_size) <= max_phrase_size and is_wording(text)
+}
+
+pub fn is_only_punctuation(text: Str) -> Bool {
+  key_of(text) == "" and not text.char_list().any(unicode.is_default_ignorable)
 }
 
 fn usual_size(c: Char) -> Int {

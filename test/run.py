@@ -13,8 +13,12 @@ TOKEN = "0123456789abcdef0123"
 LONG_NAMES = [f"{i:064}" for i in range(500)]
 LESSON = Path(__file__).resolve().parent.parent / "lessons" / "english.txt"
 
-# The data folder that the last build without questions left, after it was given the sample lesson.
-OLD_FOLDER = Path(__file__).resolve().parent / "folders" / "before-questions.tar.xz"
+# Data folders that earlier builds left, after they were given the sample lesson. before-questions is
+# from the last build without questions. The rest are from the last in which U+02BC was a letter:
+#   before-apostrophes  DEFINE m\u02bca = open, and LABEL es time = \u200b
+#   wordless-call       DEFINE \u02bc = open, and LABEL es \u02bc = coma
+#   matching-calls      DEFINE m\u02bca = open, and DEFINE m'a = no open
+OLD_FOLDERS = Path(__file__).resolve().parent / "folders"
 
 
 class Client:
@@ -69,10 +73,14 @@ def sign_in_tutor():
     return tutor
 
 
-def with_server(data, scene):
+def start_server(data):
     command = [os.environ["PROGRAM"], "--listen", f"127.0.0.1:{PORT}"]
     settings = dict(os.environ, TUTORS=f"tess:{TOKEN}", DATA=data)
-    server = subprocess.Popen(command, env=settings, stdout=subprocess.PIPE)
+    return subprocess.Popen(command, env=settings, stdout=subprocess.PIPE)
+
+
+def with_server(data, scene):
+    server = start_server(data)
     try:
         assert server.stdout.readline().startswith(b"listening")
         started = time.monotonic()
@@ -107,6 +115,34 @@ def open_an_old_folder():
     tutor = sign_in_tutor()
     assert tutor.list("DRILLS", "DRILL") == [] and tutor.list("SCORES", "SCORE") == []
     assert tutor.ask("SAVE kickoff") == "OK" and tutor.ask("ASK kickoff") == "OK"
+
+
+def keep_an_old_apostrophe_and_a_blank_label():
+    ana = Client("Ana", "es")
+    assert ana.board() == 31 and ana.latest["FITS"] == "m\u02bca | ¡a tu izquierda! | \u200b"
+    assert len(ana.list("CALLS", "CALL")) == 8
+    assert ana.ask("SHOUT 31 m'a") == "OK right"
+
+
+def use_a_call_that_is_only_an_apostrophe():
+    ana = Client("Ana", "es")
+    assert ana.latest["FITS"] == "coma | ¡a tu izquierda! | ¡solo!"
+    for apostrophe in "\u02bc'":
+        assert ana.ask(f"SHOUT 31 {apostrophe}") == "OK right"
+    tutor = sign_in_tutor()
+    assert tutor.ask("DROP") == "ERR bad_arguments"
+    tutor.change("DROP \u02bc")
+    assert ana.ask("SHOUT 31 \u02bc") == "ERR bad_arguments"
+
+
+def refuse_calls_that_now_match(data):
+    saved = {file: file.read_bytes() for file in Path(data).iterdir()}
+    server = start_server(data)
+    try:
+        assert server.wait(20) != 0 and server.stdout.read() == b""
+    finally:
+        server.kill()
+    assert {file: file.read_bytes() for file in saved} == saved
 
 
 def fill_the_calls():
@@ -190,12 +226,16 @@ def reveal_to_a_crowd():
     assert tutor.ask("CLEAR") == "OK" and tutor.list("SCORES", "SCORE") == []
 
 
-with tarfile.open(OLD_FOLDER) as archive:
-    archive.extractall("old")
+for path in OLD_FOLDERS.glob("*.tar.xz"):
+    with tarfile.open(path) as archive:
+        archive.extractall(path.name.removesuffix(".tar.xz"))
 
 with_server("lesson", teach_the_lesson)
 with_server("lesson", practice_after_a_restart)
-with_server("old", open_an_old_folder)
+with_server("before-questions", open_an_old_folder)
+with_server("before-apostrophes", keep_an_old_apostrophe_and_a_blank_label)
+with_server("wordless-call", use_a_call_that_is_only_an_apostrophe)
+refuse_calls_that_now_match("matching-calls")
 with_server("full", fill_the_calls)
 with_server("full", use_the_longest_call_at_full_width)
 with_server("full", drag_and_shout_in_a_crowd)
