@@ -168,6 +168,19 @@ def use_the_longest_call_at_full_width():
     assert learner.read_until("VERDICT").endswith(f" {1:0120} | {0:2>120}")
 
 
+def paste_the_longest_call_and_label():
+    """They have direction marks throughout, and the call is found with full-width spaces."""
+    tutor = sign_in_tutor()
+    phrase, label = "a " * 59 + "aa", "👈" * 30
+    wide = "\u200f".join(phrase.replace("a", "ａ").replace(" ", "\u3000"))
+    tutor.change("\ufeffDEFINE " + "\u200e".join(phrase) + " = open")
+    tutor.change(f"LABEL en {wide} = \u202b{label}\u202c")
+    assert tutor.ask(f"SHOUT {tutor.board()} {wide}") == "OK right"
+    assert tutor.read_until("VERDICT").endswith(f" {phrase} | {label}")
+    assert tutor.ask(f"DROP {wide}ａ") == "ERR bad_arguments"
+    tutor.change(f"DROP {wide}")
+
+
 def drag_and_shout_in_a_crowd():
     """100 learners each drag and shout at once, with all 200 calls fitting."""
     learners = [Client(f"p{i}", f"{i:035}") for i in range(100)]
@@ -232,6 +245,7 @@ for path in OLD_FOLDERS.glob("*.tar.xz"):
 
 with_server("lesson", teach_the_lesson)
 with_server("lesson", practice_after_a_restart)
+with_server("lesson", paste_the_longest_call_and_label)
 with_server("before-questions", open_an_old_folder)
 with_server("before-apostrophes", keep_an_old_apostrophe_and_a_blank_label)
 with_server("wordless-call", use_a_call_that_is_only_an_apostrophe)
