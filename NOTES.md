@@ -21,28 +21,38 @@ None.
 
 ## Other rules that a user would notice
 - With no question open, the board shows the meanings that fit before a learner answers. The exercise is to shout the club's words for one.
-- A phrase matches whatever its case, width, spacing, punctuation, symbols and invisible characters. The apostrophes from U+02B9 to U+02BF, such as `ʼ`, count as punctuation. So `DEFINE time?` replaces `Time!`, and a call can't be only emoji. Accents count, but the dot of an i doesn't, since Turkish and English pair the capitals differently. Japanese voicing marks count too, hiragana differs from katakana, and `²` and `②` aren't `2`. Phrases and labels are shown just as the tutor typed them, but for direction marks.
+- A phrase matches whatever its case, width, spacing, punctuation, symbols and invisible characters. The apostrophes from U+02B9 to U+02BF, such as `ʼ`, count as punctuation. So `DEFINE time?` replaces `Time!`, and a call can't be only emoji, apart from those that hold a letter, a digit or a keycap. Accents count, but the dot of an i doesn't, since Turkish and English pair the capitals differently. Japanese voicing marks count too, hiragana differs from katakana, and `²` and `②` aren't `2`. Phrases and labels are shown just as the tutor typed them, but for direction marks.
 - A character that only sets the direction of text is dropped from a phrase or a label, before that's measured. A name with one is refused. One byte order mark at the start of a line is ignored. Both count toward the line's size.
+- Matching has limits. It can pick another call with no warning, as `sik` replaces `sık`. And some ordinary spellings get `unknown_call`: Greek capitals without their accents, `е` for `ё`, `oe` for `œ`, `ţ` for `ț`, `hòa` for `hoà`, Arabic with `ـ` or a Persian `ی`, and a call followed by `ℹ️` or `#️⃣`.
+- Rule 8 only covers the phrase. A command, a number and the space after them have to be at their usual width.
 - Voicing marks have two limits. The free-standing `゛` and `゜` are symbols, so they're ignored: `ハ゛ック` finds `ハック`, while `ﾊﾞｯｸ` finds `バック`. And straight after `İ`, or a Greek letter with an iota below it, `ﾞ` and its full-width form make different calls.
 - Apostrophes have one limit. Those from U+02B9 to U+02BF can make a different call than `'` does, if `İ` or a Greek letter with an iota below it is given a further accent. Otherwise a saved call might not be found.
 - A call that an earlier build saved as only such an apostrophe is kept. Until it's dropped, any phrase with no words finds it.
 - The server won't start on a data folder in which two calls match each other, as an early build's `İleri` and `ileri` may, or its `ｔｉｍｅ` and `time`, or its `mʼa` and `m'a`. It changes nothing, so `DROP` one with the build that saved them.
 - A shout that isn't one of the club's phrases gets `unknown_call`, even if its board listed a call that's since been dropped, and nobody else hears of it.
 - You get the label whose tag is closest to yours: `zh-hant-tw` tries that, then `zh-hant`, then `zh`. If there's none, you get another variety's, even in another script: of the tags with the same first part as yours, the one that shares the most leading parts, and after a tie the first in ASCII order. Parts only match whole, so `den` isn't a variety of `de`. Failing that, the call is shown in the club's words.
+- Rule 7 has a limit: tags with the same first part count as one language, even `x-twi` and `x-wolof`, `sgn-us` and `sgn-gb`, or `zh-cmn` and `zh-yue`.
 - You can shout for, or `EXPLAIN`, any of the last 10,000 boards that your connection was sent, and for no other. So after reconnecting, use the new board.
 - A shout gets `call_changed` if the call's conditions are newer than its board. Defining the same conditions again doesn't make them new, unless the call was dropped or had others in between.
 - The distances are 2 m for having the ball, 5 m for pressure unless the call gives a range, and 1.5 m for blocking a lane.
+- A call that can never fit, such as `pressure across`, is accepted with no warning.
 - While the ball is loose, every call is wrong and no player is pointed out.
 - A right verdict points out the players behind all of its conditions, and a wrong one only those behind the conditions that failed. If nobody is in a condition's direction at all, it points out nobody but the carrier.
 - If someone is in a condition's direction but nobody is in its range, `distant` goes to the nearest who would count but for the range, and to all of them after a tie. If there's none, it points out whoever it would with no `within`. That goes for `no` conditions and `WHY` too.
+- Each condition gives roles by its own range. So one player can be `pressing` for one and `distant` for another, even on one line, and have no role in `MARKS`.
 - A slow client skips to the latest board, and is disconnected if its buffers are full and it reads nothing for a minute. A newcomer gets no earlier verdicts.
 - Rule 9 has a limit: a learner may remember a `FITS` that he saw. README.md says how to avoid that.
 - While a question is open, only a malformed request, `tutor_only` and `unknown_board` come before `question_open`. An answer gets a shout's usual refusals first, then `already_answered`, then `too_many`, and no refusal uses it up.
 - A tutor's shout for the question's board is an answer like any other. A question stays open when its tutor leaves.
 - Whoever isn't connected at the reveal is still scored, but isn't sent the verdicts later.
+- `SAVE` keeps the latest position, which a learner may have dragged since the one on the tutor's screen.
 - A drill is only a position, so it's asked with the calls of the day. `mirrored` may be in any case, and is a drill's name if it comes first.
 - If two people move the same piece, the later move wins. All 22 players are always on the pitch, and may share a spot.
 - Anyone who can reach the port may join, under any name. Names aren't unique or checked, so two learners can have the same one.
+- So rule 10 is about names, and not people. Anyone can use up another's answer, or keep new learners out of the scores by answering under 500 names, until a `CLEAR` removes the real scores too. Names that only look the same, as `José` does with its accent typed apart, have separate answers and scores, and a name may be invisible.
+- Silent connections are never dropped once they've joined, so a stranger can fill the server and keep the tutor out, even during a question.
+- Each move waits for the disk, so on a slow one a dragger's requests fall ever further behind.
+- Rules 6 and 12 have a limit: if the data folder is replaced while the server runs, a change in the next few seconds may be confirmed and lost.
 - Two calls may share a label, since one word may translate both. Each is judged by its own conditions.
 - A label needs one character that's neither a space nor invisible, so an emoji or `!!` will do. An empty Braille cell and a null notehead count as invisible. A blank label that an earlier build saved is kept.
 - Labels outlast a new definition of their call. A verdict has the call's latest label, which may not be the one on its board.
