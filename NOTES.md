@@ -11,7 +11,7 @@ None.
 5. Everyone sees each verdict, and the players that made the call right or wrong. A player is only called `distant` if the range is all that kept him from counting.
 6. Only the tutor can change the calls, and a change that was confirmed is never lost.
 7. If a call has a label in any variety of my language, I'm shown one, and never another language's. A label for my own tag, or a shortening of it, always comes first.
-8. The width at which I type a call never changes its verdict, within the limits on voicing marks below. Within the limits on size, nor does a direction mark, or my choice of apostrophe, with the one limit below.
+8. The width at which I type a call never changes its verdict, within the limits on voicing marks below. Within the limits on size, nor does a direction mark, or my choice of apostrophe, apart from the limit on apostrophes below.
 9. While a question is open, no request gets me a verdict or an explanation, for any board. Until the reveal, nothing that I'm sent about the question's board tells me which calls fit, what anyone else answered, or whether I was right.
 10. My first answer to a question counts exactly once, however I reconnect and whenever the server stops. My score is just the total of my revealed answers since it was last cleared.
 11. My answer gets the verdict that the same shout would get on that position with no question open, and at the reveal everyone sees it.

@@ -151,12 +151,12 @@ The proofs also trust the libraries for the store, the token check and the socke
 - **`FITS` agrees with the verdicts.** A shout is right if its board's `FITS` listed that call, and wrong if it left it out, whatever has been moved since. Such a shout is only refused during a question, if the board isn't among the last 10,000 that you were sent, if the call doesn't exist, or if its conditions are newer than the board.
 - **`EXPLAIN` agrees with the verdicts.** It lists exactly the calls that would be right if you shouted them for that board, with the same players, and it saves nothing. For your last 10,000 boards, it's only refused during a question. The order of its lines, and that nobody else is sent anything, are only tested.
 - **Everyone gets the shouter's verdict,** with the same board and players. Verdicts come once each, in order, and the last 1,000 are kept unchanged. If you fall further behind, you're told how many you missed.
-- **You get the label closest to your language,** and never another language's. Your own tag comes first, then its longest shortening, then the variety that shares the most leading parts, with ties in ASCII order. Only if there's none do you get the club's words. That's proved for `FITS`, `VERDICT` and `WHY`, and only tested for `CALLS`.
+- **You get the label closest to your language,** and never one whose tag has another first part. Your own tag comes first, then its longest shortening, then the variety that shares the most leading parts, with ties in ASCII order. Only if there's none do you get the club's words. That's proved for `FITS`, `VERDICT` and `WHY`, and only tested for `CALLS`.
 - **`DEFINE`, `LABEL` and `DROP` change only their own call or label,** and move nobody. A drop takes the call's labels with it. They're only refused during a question, for a missing call, or at the limits on calls and labels.
 
 ### Questions and scores
-- **A question's own lines give nothing away.** They have only its position, its number and the count of answers. No verdict affects the reply to an answer.
-- **During a question, no shout gets a verdict and no board is explained,** and no verdict is added to those that everyone is sent. Apart from those, only a board's `FITS`, `ASK` and `REVEAL` can work out whether a call fits.
+- **A question's own lines give nothing away.** They have only its position, its number and the count of answers. No verdict affects the reply to an answer. That other lines say nothing about that board is only tested.
+- **During a question, no shout gets a verdict and no board is explained,** and no verdict is added to those that everyone is sent. Whether a call fits is only ever worked out for a shout, an explanation, a board's lines or a tutor's drills and questions.
 - **A question stands still.** Until the reveal, the board, the calls, the scores and the answers so far don't change.
 - **Each name gets one answer, with the verdict of an ordinary shout.** An answer is only refused for a shout's usual reasons, if that name has answered, or if it would be the 501st name.
 - **`REVEAL` shows each answer's verdict,** in the order of answering, and makes a new board with the same position. That all 500 fit among the verdicts that are kept is only tested.

@@ -28,7 +28,7 @@ claim never uses State.publish except [
 claim never uses State.ask except [State.quiz]
 claim never uses State.reveal_answers except [State.quiz]
 
-// Only these find out whether a call fits, and their claims say what they hide during a question.
+// Only these find out whether a call fits, and their claims say what they do during a question.
 claim never uses judge.fits except [State.shout, State.quiz, view.board_lines, view.why_lines]
 
 data Options is cli.Cli {

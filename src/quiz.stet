@@ -152,6 +152,8 @@ fn State.reveal_answers(edit self) {
   answers = @answers_in_order()
   for done, (learner, answer) in answers {
     invariant @shout_count == old @shout_count + done
+
+    // The answers so far have become the next verdicts, in order.
     invariant every i in max(done - 1000, 0)..done {
       is_verdict_of(@shouts.row(old @shout_count + 1 + i), answers[i], old self)
     }

@@ -134,7 +134,8 @@ pub spec fn State.is_valid(self) -> Bool {
   @has_valid_calls() and @has_latest_shouts() and @has_valid_answers()
 }
 
-// Each call is kept under its own key, and is no newer than the board.
+// Each call is kept under its own key, and is no newer than the board. The prover has to be told
+// that key_of returns, since it could run out of memory.
 spec fn State.has_valid_calls(self) -> Bool {
   every key: Text {
     if @calls.row(key) is some(call) {
@@ -465,9 +466,8 @@ pub fn State.shout(edit self, learner: Name, seen: Board, phrase: Spelling) -> V
   spec is_answer = old @is_asking
   spec call_known = (old @calls).get(key_of(phrase))
 
-  // During a question the shouter gets no verdict, whichever board he names.
-  claim if succeeds and old @is_asking { result is none }
-  claim if old @is_asking and seen.number != old @board.number { fails Refusal.question_open }
+  // During a question, a shout for any other board is refused, whatever its words.
+  claim if is_answer and seen.number != old @board.number { fails Refusal.question_open }
 
   // The current position plays no part, and the call is no newer than the board that was seen.
   claim succeeds

@@ -118,6 +118,7 @@ fn is_spelling(text: Str) -> Bool {
   text.char_list().sum(usual_size) <= max_phrase_size and is_wording(text)
 }
 
+// Symbols and spaces count as punctuation here, but a character that can't be seen doesn't.
 pub fn is_only_punctuation(text: Str) -> Bool {
   key_of(text) == "" and not text.char_list().any(unicode.is_default_ignorable)
 }
