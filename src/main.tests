@@ -19,6 +19,8 @@ fn with_server(scenario: fn()) {
   scenarios.run(main, settings: ["--listen", "127.0.0.1:8090", "TUTORS=tess:{token}"], scenario)
 }
 
+// ## Talking to the server
+
 // Sends a line on the named connection, which stays open, and returns the lines that arrive.
 fn send(connection: Str, line: Str) -> List<Text> { exchange(connection, "{line}\n") }
 
@@ -35,9 +37,106 @@ fn join(name: Str, language: Str = "en") -> List<Text> {
   copy lines[1..]
 }
 
+fn join_as_tutor(name: Str = "tess", secret: Str = token) {
+  _ = join(name)
+  expect send(name, "TUTOR {secret}") == ["OK"]
+}
+
+// Sends a request from the tutor, which has to be accepted.
+fn teach(line: Str) { expect send("tess", line).has("OK") }
+
+// Sends each line on its connection at once, and returns what each connection is then sent. The
+// test is run again for many orders of events.
+fn race(requests: [(Str, Str)]) -> List<List<Text>> {
+  simulate(only: [], () => tasks.map(requests, ((name, line)) => send(name, line) + receive(name)))
+}
+
+fn expect_all_get(names: [Str], lines: [Text]) {
+  for name in names { expect receive(name) == lines }
+}
+
+fn verdicts_in(lines: [Text]) -> List<Text> { lines.filter(line => line.starts_with("VERDICT ")) }
+
+// Returns the SCORE lines that a newcomer gets.
+fn scores() -> List<Text> {
+  _ = join("scorer")
+  lines = send("scorer", "SCORES")
+  close("scorer")
+  expect lines.last() == "OK"
+  copy lines[..lines.size - 1]
+}
+
+// ## Positions, as the server writes them
+
 const kickoff = "ball=0,0 h1=0,-50 h2=24,-32 h3=-24,-32 h4=8,-36 h5=-8,-36 h6=-8,-20 h7=24,-16 "
   + "h8=8,-20 h9=0,-1 h10=-10,-3 h11=-24,-16 a1=0,50 a2=-24,32 a3=24,32 a4=-8,36 a5=8,36 a6=8,20 "
   + "a7=-24,16 a8=-8,20 a9=0,10 a10=10,10 a11=24,16"
+
+const pressed = kickoff.replace("a9=0,10", "a9=0,3")
+
+// ## Lessons to start from
+
+// Signs the tutor in, and defines two calls. The board is then number 3.
+fn start_lesson(tutor: Str = "tess") {
+  join_as_tutor(tutor)
+  for line in ["DEFINE man on = pressure", "DEFINE time = no pressure within 8"] {
+    expect send(tutor, line)[0] == "OK"
+  }
+}
+
+// Opens a question on board 4, where only `time` fits. It's short, so a simulation gets more runs.
+fn ask_time() {
+  start_lesson()
+  for line in ["SAVE x", "ASK x"] { teach(line) }
+}
+
+const sample_lesson: [u8] = embed "../lessons/english.txt"
+
+// Signs the tutor in, and loads the sample lesson. The board is then number 29.
+fn start_sample_lesson() {
+  join_as_tutor()
+  for line in sample_lesson.utf8_lossy().lines() { teach(line) }
+}
+
+// Has Ken and Ana join the sample lesson, and saves three drills. The board is then number 31.
+fn save_drills() {
+  start_sample_lesson()
+  _ = join("Ken", "ja")
+  _ = join("Ana", "es")
+  for line in ["SAVE kickoff", "MOVE a9 0 3", "SAVE press", "MOVE ball 0 20", "SAVE loose"] {
+    teach(line)
+  }
+
+  for name in ["Ana", "Ken"] { _ = receive(name) }
+}
+
+// Saves the drills, and asks `press` as board 32.
+fn ask_press() {
+  save_drills()
+  expect send("tess", "ASK press") == ["OK", "BOARD 32 {pressed}", "QUESTION 32 0"]
+  expect_all_get(["Ana", "Ken"], ["BOARD 32 {pressed}", "QUESTION 32 0"])
+}
+
+// Asks `press`, which Ana answers rightly and Ken wrongly.
+fn answer_press() {
+  ask_press()
+  expect send("Ana", "SHOUT 32 man of") == ["ERR unknown_call"]
+  expect send("Ana", "SHOUT 32 Man on!") == ["OK noted", "QUESTION 32 1"]
+  expect_all_get(["tess", "Ken"], ["QUESTION 32 1"])
+  expect send("Ken", "SHOUT 32 time") == ["OK noted", "QUESTION 32 2"]
+  expect_all_get(["tess", "Ana"], ["QUESTION 32 2"])
+}
+
+// Kills the server, and has the three rejoin. Returns the board's lines that Ana gets.
+fn restart_lesson() -> List<Text> {
+  kill()
+  for name in ["tess", "Ken", "Ana"] { close(name) }
+
+  start([])
+  join_as_tutor()
+  _ = join("Ken", "ja")
+  join("Ana", "es")
+}
 
 // ## Joining
 
@@ -107,13 +206,8 @@ test "a refused request changes nothing, and the connection goes on" {
 
 test "when several people drag at once, no move is lost and all end on the same board" {
   with_server(() => {
-    names: List<Text> = ["h1", "h2", "h3"]
-    for name in names { _ = join(name) }
-    heard = simulate(
-      only: [],
-      () => tasks.map(names, name => send(name, "MOVE {name} 1 1") + receive(name)),
-    )
-    for lines in heard {
+    for name in ["ana", "bo", "eva"] { _ = join(name) }
+    for lines in race([("ana", "MOVE h1 1 1"), ("bo", "MOVE h2 1 1"), ("eva", "MOVE h3 1 1")]) {
       board = lines.last_where(line => line.starts_with("BOARD")) else panic("no board was sent")
       expect board.starts_with("BOARD 4 ball=0,0 h1=1,1 h2=1,1 h3=1,1 h4=8,-36 ")
     }
@@ -140,14 +234,6 @@ test "a move that can't be saved is shown to nobody" {
 }
 
 // ## Teaching
-
-// Signs the tutor in, and defines two calls. The board is then number 3.
-fn start_lesson(tutor: Str = "tess") {
-  _ = join(tutor)
-  for line in ["TUTOR {token}", "DEFINE man on = pressure", "DEFINE time = no pressure within 8"] {
-    expect send(tutor, line)[0] == "OK"
-  }
-}
 
 test "the board lists the calls that fit" {
   with_server(() => {
@@ -201,6 +287,14 @@ test "only a tutor can change the calls" {
   })
 }
 
+test "a tutor can sign in and send a whole lesson without waiting for the replies" {
+  with_server(() => {
+    lines = exchange("tess", "JOIN Tess en\nTUTOR {token}\n{sample_lesson.utf8_lossy()}")
+    expect lines.count(line => line == "OK") == 2 + 28
+    expect lines.last() == "FITS on your left | time"
+  })
+}
+
 test "a tutor's rights stay with the connection, and not with the name" {
   with_server(() => {
     start_lesson()
@@ -218,8 +312,8 @@ fn heard_by_outsiders(secret: Str) -> List<Text> {
   send_sigterm()
   start(["TUTORS=tess:{secret}", "DATA=data/{secret}"])
   var heard = join("ana")
-  _ = join("tess")
-  for line in ["TUTOR {secret}", "DEFINE time = no pressure", "LABEL en time = alone"] {
+  join_as_tutor("tess", secret)
+  for line in ["DEFINE time = no pressure", "LABEL en time = alone"] {
     expect send("tess", line)[0] == "OK"
   }
 
@@ -373,6 +467,7 @@ test "a learner with no label of his own gets another region's, but not another 
 test "the variety that shares the most parts is shown everywhere, until a shortening has a label" {
   with_server(() => {
     start_sample_lesson()
+    _ = join("Ken", "ja")
     for line in ["LABEL zh-hans time = 有时间", "LABEL zh-hant-tw time = 有時間"] { teach(line) }
     (tag, label, later) = each(
       ("zh-hant", "有時間", "不急"),
@@ -524,10 +619,7 @@ test "shouts that race with a drag get their own board's verdict, and all hear t
     start_lesson()
     for name in ["ana", "bo"] { _ = join(name) }
     requests = [("ana", "SHOUT 3 time"), ("tess", "MOVE a9 0 2"), ("bo", "SHOUT 3 man on")]
-    heard = simulate(only: [], () => tasks.map(requests, ((name, line)) => {
-      (send(name, line) + receive(name)).filter(reply => reply.starts_with("VERDICT"))
-    }))
-
+    heard = race(requests).map(verdicts_in)
     expect heard[0].sorted()
       == ["VERDICT 3 ana right time | time", "VERDICT 3 bo wrong man on | man on"]
     expect heard.all(verdicts => verdicts == heard[0])
@@ -556,22 +648,10 @@ test "a client that stops reading delays nobody, and later gets the verdict and 
 
 // ## Full and half width
 
-const sample_lesson: [u8] = embed "../lessons/english.txt"
-
-fn teach(line: Str) { expect send("tess", line).has("OK") }
-
-// Loads the sample lesson, and has Ken join. The board is then number 29.
-fn start_sample_lesson() {
-  _ = join("tess")
-  teach("TUTOR {token}")
-  for line in sample_lesson.utf8_lossy().lines() { teach(line) }
-
-  _ = join("Ken", "ja")
-}
-
 test "a shout in full-width letters is heard, and its accents still count" {
   with_server(() => {
     start_sample_lesson()
+    _ = join("Ken", "ja")
     _ = join("Ana", "es")
     expect send("Ken", "SHOUT 29 ＴＩＭＥ！")[0] == "OK right"
     expect receive("Ana")[0] == "VERDICT 29 Ken right time | ¡solo!"
@@ -583,6 +663,7 @@ test "a shout in full-width letters is heard, and its accents still count" {
 test "half-width katakana names a call, but not without its voicing marks or as hiragana" {
   with_server(() => {
     start_sample_lesson()
+    _ = join("Ken", "ja")
     teach("DEFINE バック = no pressure")
     expect send("Ken", "SHOUT 30 ﾊﾞｯｸ").has("OK right")
     for phrase in ["ﾊｯｸ", "ばっく"] {
@@ -597,6 +678,7 @@ test "half-width katakana names a call, but not without its voicing marks or as 
 test "defining a call at another width replaces it, and it's shown as it was typed" {
   with_server(() => {
     start_sample_lesson()
+    _ = join("Ken", "ja")
     teach("DEFINE 1-2 = no pressure")
     teach("DEFINE １－２ = pressure")
     calls = send("Ken", "CALLS").filter(line => line.starts_with("CALL "))
@@ -611,6 +693,7 @@ test "defining a call at another width replaces it, and it's shown as it was typ
 test "a label finds its call at another width, and is shown as it was typed" {
   with_server(() => {
     start_sample_lesson()
+    _ = join("Ken", "ja")
     teach("LABEL ja ｔｉｍｅ = ﾌﾘｰ｜ＯＫ")
     expect receive("Ken")[2] == "FITS on your left | ﾌﾘｰ｜ＯＫ"
   })
@@ -656,10 +739,8 @@ test "a call of any size up to the limit is shouted, labeled and dropped at any 
   }
 
   with_server(() => {
-    _ = join("tess")
-    for line in ["TUTOR {token}", "DEFINE {defined} = no pressure", "LABEL en {typed} = free"] {
-      teach(line)
-    }
+    join_as_tutor()
+    for line in ["DEFINE {defined} = no pressure", "LABEL en {typed} = free"] { teach(line) }
 
     expect send("tess", "SHOUT 3 {typed}")[..2]
       == ["OK right", "VERDICT 3 tess right {defined} | free"]
@@ -727,30 +808,6 @@ test "a learner can't see or change the drills" {
 
 // ## Questions
 
-const pressed = kickoff.replace("a9=0,10", "a9=0,3")
-
-// Has Ana join the sample lesson, and saves three drills. The board is then number 31.
-fn save_drills() {
-  start_sample_lesson()
-  _ = join("Ana", "es")
-  for line in ["SAVE kickoff", "MOVE a9 0 3", "SAVE press", "MOVE ball 0 20", "SAVE loose"] {
-    teach(line)
-  }
-
-  for name in ["Ana", "Ken"] { _ = receive(name) }
-}
-
-// Saves the drills, and asks `press` as board 32.
-fn ask_press() {
-  save_drills()
-  expect send("tess", "ASK press") == ["OK", "BOARD 32 {pressed}", "QUESTION 32 0"]
-  expect_all_get(["Ana", "Ken"], ["BOARD 32 {pressed}", "QUESTION 32 0"])
-}
-
-fn expect_all_get(names: [Str], lines: [Text]) {
-  for name in names { expect receive(name) == lines }
-}
-
 test "only a tutor asks, and only a saved drill that some call fits" {
   with_server(() => {
     save_drills()
@@ -814,8 +871,8 @@ test "a question outlasts its tutor's connection, and any tutor can reveal it" {
   with_server(() => {
     ask_press()
     close("tess")
-    _ = join("tom")
-    for line in ["TUTOR {token}", "REVEAL"] { expect send("tom", line)[0] == "OK" }
+    join_as_tutor("tom")
+    expect send("tom", "REVEAL")[0] == "OK"
 
     lines = receive("Ana")
     expect lines.size == 3 and lines[0] == "BOARD 33 {pressed}" and lines[1].starts_with("MARKS ")
@@ -826,8 +883,8 @@ test "a question outlasts its tutor's connection, and any tutor can reveal it" {
 
 test "a drill is asked as it was last saved, if a call fits it the way round that it's asked" {
   with_server(() => {
-    _ = join("tess")
-    for line in ["TUTOR {token}", "MOVE ball 0 20", "SAVE x", "RESET", "SAVE x"] { teach(line) }
+    join_as_tutor()
+    for line in ["MOVE ball 0 20", "SAVE x", "RESET", "SAVE x"] { teach(line) }
     expect send("tess", "ASK x") == ["ERR nothing_fits"]
 
     teach("DEFINE right = open right within 20")
@@ -839,30 +896,6 @@ test "a drill is asked as it was last saved, if a call fits it the way round tha
 }
 
 // ## Answers
-
-// Asks `press`, which Ana answers rightly and Ken wrongly.
-fn answer_press() {
-  ask_press()
-  expect send("Ana", "SHOUT 32 man of") == ["ERR unknown_call"]
-  expect send("Ana", "SHOUT 32 Man on!") == ["OK noted", "QUESTION 32 1"]
-  expect_all_get(["tess", "Ken"], ["QUESTION 32 1"])
-  expect send("Ken", "SHOUT 32 time") == ["OK noted", "QUESTION 32 2"]
-  expect_all_get(["tess", "Ana"], ["QUESTION 32 2"])
-}
-
-// Kills the server, and has the three rejoin. Returns the board's lines that Ana gets.
-fn restart_lesson() -> List<Text> {
-  kill()
-  for name in ["tess", "Ken", "Ana"] { close(name) }
-
-  start([])
-  _ = join("tess")
-  teach("TUTOR {token}")
-  _ = join("Ken", "ja")
-  join("Ana", "es")
-}
-
-fn verdicts_in(lines: [Text]) -> List<Text> { lines.filter(line => line.starts_with("VERDICT ")) }
 
 test "a name has one answer over all connections, and no verdict is shown" {
   with_server(() => {
@@ -953,15 +986,6 @@ test "a late shout for one question isn't an answer to the next" {
 
 // ## Scores
 
-// Returns the SCORE lines that a newcomer gets.
-fn scores() -> List<Text> {
-  _ = join("scorer")
-  lines = send("scorer", "SCORES")
-  close("scorer")
-  expect lines.last() == "OK"
-  copy lines[..lines.size - 1]
-}
-
 test "scores only count answers, and only once they're revealed" {
   with_server(() => {
     answer_press()
@@ -1012,25 +1036,18 @@ test "when 500 names have a score or an answer, only they can answer until the s
 
 // ## Questions, with races and failures
 
-// Opens a question on board 4, where only `time` fits. It's short, so a simulation gets more runs.
-fn ask_time() {
-  start_lesson()
-  for line in ["SAVE x", "ASK x"] { teach(line) }
-}
-
 test "when one name answers on several connections at once, just one answer counts" {
   with_server(() => {
     ask_time()
     for name in ["Ana", "Ken"] { _ = join(name) }
     _ = send("other", "JOIN Ana pt")
-    requests = [("Ana", "time"), ("other", "man on"), ("Ken", "man on")]
-    noted = simulate(only: [], () => tasks.map(requests, ((name, call)) => {
-      lines = send(name, "SHOUT 4 {call}") + receive(name)
+    heard = race([("Ana", "SHOUT 4 time"), ("other", "SHOUT 4 man on"), ("Ken", "SHOUT 4 man on")])
+    for lines in heard {
       expect lines.has("OK noted") != lines.has("ERR already_answered")
       expect lines.last_where(line => line.starts_with("QUESTION")) == "QUESTION 4 2"
-      lines.has("OK noted")
-    }))
+    }
 
+    noted = heard.map(lines => lines.has("OK noted"))
     expect noted[0] != noted[1] and noted[2]
     teach("REVEAL")
     expect scores() == ["SCORE Ana {if noted[0] { 1 } else { 0 }} 1", "SCORE Ken 0 1"]
@@ -1041,13 +1058,8 @@ test "a shout that races with two reveals is shown once, and scored just if it w
   with_server(() => {
     ask_time()
     for name in ["Ana", "Ken"] { _ = join(name) }
-    _ = join("tom")
-    expect send("tom", "TUTOR {token}") == ["OK"]
-    requests = [("Ana", "SHOUT 4 time"), ("tess", "REVEAL"), ("tom", "REVEAL")]
-    heard = simulate(
-      only: [],
-      () => tasks.map(requests, ((name, line)) => send(name, line) + receive(name)),
-    )
+    join_as_tutor("tom")
+    heard = race([("Ana", "SHOUT 4 time"), ("tess", "REVEAL"), ("tom", "REVEAL")])
     expect heard[0].has("OK noted") != heard[0].has("OK right")
     expect heard[1].has("ERR no_question") != heard[2].has("ERR no_question")
     expect verdicts_in(receive("Ken")) == ["VERDICT 4 Ana right time | time"]
@@ -1058,8 +1070,7 @@ test "a shout that races with two reveals is shown once, and scored just if it w
 test "a move that races with a question comes before it or is refused" {
   with_server(() => {
     save_drills()
-    requests = [("Ana", "RESET"), ("tess", "ASK press")]
-    heard = simulate(only: [], () => tasks.map(requests, ((name, line)) => send(name, line)))
+    heard = race([("Ana", "RESET"), ("tess", "ASK press")])
     number = if heard[0].has("ERR question_open") { 32 } else { 33 }
     expect receive("Ken").last_items(2) == ["BOARD {number} {pressed}", "QUESTION {number} 0"]
   })
@@ -1070,8 +1081,7 @@ test "a shout that races with a question is shown before it or is refused" {
     start_lesson()
     teach("SAVE x")
     for name in ["Ana", "Ken"] { _ = join(name) }
-    requests = [("Ana", "SHOUT 3 time"), ("tess", "ASK x")]
-    heard = simulate(only: [], () => tasks.map(requests, ((name, line)) => send(name, line)))
+    heard = race([("Ana", "SHOUT 3 time"), ("tess", "ASK x")])
     expect heard[0].has("OK right") != heard[0].has("ERR question_open")
 
     lines = receive("Ken")
@@ -1090,7 +1100,8 @@ test "whatever fails, an answer that's sent again counts once, and a noted one s
       send("again", "JOIN ana en\nSHOUT 4 man on")[2..] == ["QUESTION 4 1", "ERR already_answered"]
     expect is_kept or not first.has("OK noted")
     expect not (is_kept and first.has("ERR not_saved"))
-    expect send("tom", "JOIN tom en\nTUTOR {token}\nREVEAL").last() == "FITS time"
+    join_as_tutor("tom")
+    expect send("tom", "REVEAL").last() == "FITS time"
     expect scores() == [if is_kept { "SCORE ana 1 1" } else { "SCORE ana 0 1" }]
   })
 }
@@ -1101,10 +1112,11 @@ test "whatever fails, a reveal happens wholly or not at all, and scores an answe
     expect send("ana", "JOIN ana en\nSHOUT 4 time").has("OK noted")
     reply = simulate(() => send("tess", "REVEAL"))
 
-    if join("tom")[1] == "QUESTION 4 1" {
+    if join("eva")[1] == "QUESTION 4 1" {
       expect not reply.has("OK") and verdicts_in(reply + receive("ana")).is_empty()
       expect scores().is_empty()
-      expect send("tom", "TUTOR {token}\nREVEAL").has("VERDICT 4 ana right time | time")
+      join_as_tutor("tom")
+      expect send("tom", "REVEAL").has("VERDICT 4 ana right time | time")
     }
 
     expect join("bo")[0] == "BOARD 5 {kickoff}"
@@ -1225,6 +1237,7 @@ fn show_board(line: Str, learners: [Str] = ["Ana", "Ken"]) {
 test "a learner is quietly told what he could have shouted, for any board that he was sent" {
   with_server(() => {
     start_sample_lesson()
+    _ = join("Ken", "ja")
     _ = join("Ana", "es")
     expect send("Ana", "EXPLAIN 29") == kickoff_in_spanish
     expect_all_get(["tess", "Ken"], [])
@@ -1323,6 +1336,7 @@ test "no board is explained to anyone from a question until its reveal" {
 test "an earlier board doesn't give a question away, even when its drill is asked again" {
   with_server(() => {
     start_sample_lesson()
+    _ = join("Ken", "ja")
     for line in ["MOVE a9 0 3", "SAVE press"] { teach(line) }
     _ = join("Ana", "es")
     teach("ASK press")
@@ -1374,11 +1388,8 @@ test "explanations that race with a drag and a shout are each for their own boar
   with_server(() => {
     start_lesson()
     for name in ["ana", "bo"] { _ = join(name) }
-    requests = [("ana", "EXPLAIN 3"), ("tess", "MOVE a9 0 2"), ("bo", "SHOUT 3 man on\nEXPLAIN 3")]
-    heard = simulate(
-      only: [],
-      () => tasks.map(requests, ((name, line)) => send(name, line) + receive(name)),
-    )
+    heard =
+      race([("ana", "EXPLAIN 3"), ("tess", "MOVE a9 0 2"), ("bo", "SHOUT 3 man on\nEXPLAIN 3")])
     expect heard.map(lines => lines.count(line => line.starts_with("WHY "))) == [1, 0, 1]
     for lines in [heard[0], heard[2]] { expect lines.join("\n").contains(only_time.join("\n")) }
   })
@@ -1562,8 +1573,7 @@ test "every line of a lesson matches the model, and each board's FITS agrees wit
       expect join(tongue.name, tongue.name) == lesson.board_lines(tongue)
     }
 
-    _ = join("tess")
-    expect send("tess", "TUTOR {token}") == ["OK"]
+    join_as_tutor()
 
     var shown: List<Lesson> = [lesson]
     opening: List<Step> = [:define(:time, :free), :define(:turn, :passing), :scatter(seed)]
@@ -1714,8 +1724,7 @@ fn join_quiz(quiz: Quiz) {
     expect join(tongue.name, tongue.name) == quiz.board_lines(tongue)
   }
 
-  _ = join("tess")
-  expect send("tess", "TUTOR {token}") == ["OK"]
+  join_as_tutor()
 }
 
 fn expect_event(edit quiz: Quiz, event: QuizEvent) {
