@@ -1517,6 +1517,26 @@ fn Lesson.board_lines(self, tongue: Tongue) -> List<Text> {
   ]
 }
 
+fn Lesson.outcome(self, word: Word) -> Str {
+  if @listed().has(word) { "right" } else { "wrong" }
+}
+
+// Returns what a reader is sent for a learner's shout, about a board that was shown.
+fn Lesson.verdict_lines(
+  self,
+  shown: Lesson,
+  learner: Tongue,
+  word: Word,
+  reader: Tongue,
+) -> List<Text> {
+  words = "{word.name} | {@label(word, reader)}"
+  [
+    "VERDICT {shown.board} {learner.name} {shown.outcome(word)} {words}",
+    "AT {pieces(shown.position)}",
+    "BECAUSE{roles(shown.verdict(@calls[word].rule).marks)}",
+  ]
+}
+
 // A call is explained if it fitted the board that was shown, and has had the same rule ever since.
 fn Lesson.explanation(self, shown: Lesson, tongue: Tongue) -> List<Text> {
   lines = shown.listed().filter_map(word => {
@@ -1553,14 +1573,8 @@ fn expect_verdict(now: Lesson, shown: Lesson, word: Word) {
     return
   }
 
-  outcome = if shown.listed().has(word) { "right" } else { "wrong" }
-  heading = "VERDICT {shown.board} es {outcome} {word.name}"
-  reasons: List<Text> = [
-    "AT {pieces(shown.position)}",
-    "BECAUSE{roles(shown.verdict(call.rule).marks)}",
-  ]
-  expect reply == ["OK {outcome}", "{heading} | {now.label(word, :es)}"] + reasons
-  expect watched == ["{heading} | {now.label(word, :ja)}"] + reasons
+  expect reply == ["OK {shown.outcome(word)}"] + now.verdict_lines(shown, :es, word, :es)
+  expect watched == now.verdict_lines(shown, :es, word, :ja)
 }
 
 test "every line of a lesson matches the model, and each board's FITS agrees with its verdicts" (
@@ -1623,16 +1637,6 @@ fn Quiz.board_lines(self, tongue: Tongue) -> List<Text> {
   lines = @lesson.board_lines(tongue)
   answers = @waiting else return lines
   [lines[0], "QUESTION {@lesson.board} {answers.size}"]
-}
-
-fn Quiz.verdict_lines(self, answer: ModelAnswer, tongue: Tongue) -> List<Text> {
-  outcome = if answer.is_right { "right" } else { "wrong" }
-  words = "{answer.word.name} | {@lesson.label(answer.word, tongue)}"
-  [
-    "VERDICT {@lesson.board} {answer.learner.name} {outcome} {words}",
-    "AT {pieces(@lesson.position)}",
-    "BECAUSE{roles(@lesson.verdict(@lesson.calls[answer.word].rule).marks)}",
-  ]
 }
 
 fn Quiz.explanation(self, shown: Lesson, tongue: Tongue) -> List<Text> {
@@ -1735,7 +1739,9 @@ fn expect_event(edit quiz: Quiz, event: QuizEvent) {
 
   shown = if event is :reveal_answers { before.waiting else [] } else { [] }
   for tongue in Tongue.all {
-    var news = shown.flat_map(answer => before.verdict_lines(answer, tongue))
+    var news = shown.flat_map(
+      answer => before.lesson.verdict_lines(before.lesson, answer.learner, answer.word, tongue)
+    )
     if quiz.lesson.board != before.lesson.board { news.append(quiz.board_lines(tongue)) }
     if lines[0] == "OK noted" { news.push(quiz.board_lines(tongue)[1]) }
     expect news == if sender == tongue.name { copy lines[1..] } else { receive(tongue.name) }
