@@ -13,41 +13,41 @@ import ./pitch { Player, Point, Position }
 
 with scenarios
 
-const token = "0123456789abcdef0123"
+pub const token = "0123456789abcdef0123"
 
-fn with_server(scenario: fn()) {
+pub fn with_server(scenario: fn()) {
   scenarios.run(main, settings: ["--listen", "127.0.0.1:8090", "TUTORS=tess:{token}"], scenario)
 }
 
 // ## Talking to the server
 
 // Sends a line on the named connection, which stays open, and returns the lines that arrive.
-fn send(connection: Str, line: Str) -> List<Text> { exchange(connection, "{line}\n") }
+pub fn send(connection: Str, line: Str) -> List<Text> { exchange(connection, "{line}\n") }
 
-fn receive(connection: Str) -> List<Text> { exchange(connection, "") }
+pub fn receive(connection: Str) -> List<Text> { exchange(connection, "") }
 
-fn exchange(connection: Str, text: Str) -> List<Text> {
+pub fn exchange(connection: Str, text: Str) -> List<Text> {
   write_bytes(connection, text, 1s).bytes().utf8_lossy().lines().map(line => "{line}")
 }
 
 // Joins on a connection of the same name, and returns the board's lines.
-fn join(name: Str, language: Str = "en") -> List<Text> {
+pub fn join(name: Str, language: Str = "en") -> List<Text> {
   lines = send(name, "JOIN {name} {language}")
   expect lines[0] == "OK"
   copy lines[1..]
 }
 
-fn join_as_tutor(name: Str = "tess", secret: Str = token) {
+pub fn join_as_tutor(name: Str = "tess", secret: Str = token) {
   _ = join(name)
   expect send(name, "TUTOR {secret}") == ["OK"]
 }
 
 // Sends a request from the tutor, which has to be accepted.
-fn teach(line: Str) { expect send("tess", line).has("OK") }
+pub fn teach(line: Str) { expect send("tess", line).has("OK") }
 
 // Sends each line on its connection at once, and returns what each connection is then sent. The
 // test is run again for many orders of events.
-fn race(requests: [(Str, Str)]) -> List<List<Text>> {
+pub fn race(requests: [(Str, Str)]) -> List<List<Text>> {
   simulate(only: [], () => tasks.map(requests, ((name, line)) => send(name, line) + receive(name)))
 }
 
@@ -68,7 +68,7 @@ fn scores() -> List<Text> {
 
 // ## Positions, as the server writes them
 
-const kickoff = "ball=0,0 h1=0,-50 h2=24,-32 h3=-24,-32 h4=8,-36 h5=-8,-36 h6=-8,-20 h7=24,-16 "
+pub const kickoff = "ball=0,0 h1=0,-50 h2=24,-32 h3=-24,-32 h4=8,-36 h5=-8,-36 h6=-8,-20 h7=24,-16 "
   + "h8=8,-20 h9=0,-1 h10=-10,-3 h11=-24,-16 a1=0,50 a2=-24,32 a3=24,32 a4=-8,36 a5=8,36 a6=8,20 "
   + "a7=-24,16 a8=-8,20 a9=0,10 a10=10,10 a11=24,16"
 
@@ -77,7 +77,7 @@ const pressed = kickoff.replace("a9=0,10", "a9=0,3")
 // ## Lessons to start from
 
 // Signs the tutor in, and defines two calls. The board is then number 3.
-fn start_lesson(tutor: Str = "tess") {
+pub fn start_lesson(tutor: Str = "tess") {
   join_as_tutor(tutor)
   for line in ["DEFINE man on = pressure", "DEFINE time = no pressure within 8"] {
     expect send(tutor, line)[0] == "OK"
@@ -90,10 +90,10 @@ fn ask_time() {
   for line in ["SAVE x", "ASK x"] { teach(line) }
 }
 
-const sample_lesson: [u8] = embed "../lessons/english.txt"
+pub const sample_lesson: [u8] = embed "../lessons/english.txt"
 
 // Signs the tutor in, and loads the sample lesson. The board is then number 29.
-fn start_sample_lesson() {
+pub fn start_sample_lesson() {
   join_as_tutor()
   for line in sample_lesson.utf8_lossy().lines() { teach(line) }
 }
@@ -136,288 +136,6 @@ fn restart_lesson() -> List<Text> {
   join_as_tutor()
   _ = join("Ken", "ja")
   join("Ana", "es")
-}
-
-// ## Joining
-
-test "whoever joins is sent the board" {
-  with_server(() => {
-    marks = "MARKS h1=open h2=open h3=open h4=open h5=open h6=open h7=open h8=open h9=carrier "
-      + "h10=open h11=open"
-    expect send("ana", "JOIN Ana es") == ["OK", "BOARD 1 {kickoff}", marks, "FITS"]
-  })
-}
-
-test "a bad first line closes the connection, and the lines after it aren't run" {
-  with_server(() => {
-    for (line, refusal) in [
-      ("HELLO", "unknown_command"),
-      ("RESET", "join_first"),
-      ("JOIN Ana", "bad_arguments"),
-    ] {
-      reply = write_bytes(line, "{line}\nJOIN Ana es\n", 1s)
-      expect reply.bytes() == "ERR {refusal}\n"
-      expect reply.is_closed()
-    }
-  })
-}
-
-test "a line that's too long closes the connection" {
-  with_server(() => {
-    expect send("ana", "x".repeat(2000)) == ["BYE line_too_long"]
-  })
-}
-
-test "a learner who only watches stays connected, and doesn't hold up a shutdown" {
-  with_server(() => {
-    _ = join("ana")
-    wait(2h, jumps: 10)
-    since = checkpoint()
-    send_sigterm()
-    expect receive("ana") == ["BYE shutting_down"]
-    expect since.exit_codes() == [0]
-    expect checkpoint().at - since.at < 1000
-  })
-}
-
-// ## Moving
-
-test "everyone sees a move, a mirroring and a reset" {
-  with_server(() => {
-    for name in ["ana", "bo"] { _ = join(name) }
-    moved = "BOARD 2 {kickoff.replace("ball=0,0 h1=0,-50", "ball=-0.5,10 h1=3,-40")}"
-    expect send("ana", "MOVE ball -0.5 10 h1 3 -40")[..2] == ["OK", moved]
-    expect receive("bo")[0] == moved
-
-    expect send("bo", "MIRROR")[1].starts_with("BOARD 3 ball=0.5,10 h1=-3,-40 h2=-24,-32 ")
-    expect send("bo", "RESET")[1] == "BOARD 4 {kickoff}"
-  })
-}
-
-test "a refused request changes nothing, and the connection goes on" {
-  with_server(() => {
-    _ = join("ana")
-    expect send("ana", "MOVE ball 1 1 h1 99 0") == ["ERR bad_arguments"]
-    expect send("ana", "\nJOIN Bo de") == ["ERR already_joined"]
-    expect send("ana", "HELLO") == ["ERR unknown_command"]
-    expect join("bo")[0] == "BOARD 1 {kickoff}"
-  })
-}
-
-test "when several people drag at once, no move is lost and all end on the same board" {
-  with_server(() => {
-    for name in ["ana", "bo", "eva"] { _ = join(name) }
-    for lines in race([("ana", "MOVE h1 1 1"), ("bo", "MOVE h2 1 1"), ("eva", "MOVE h3 1 1")]) {
-      board = lines.last_where(line => line.starts_with("BOARD")) else panic("no board was sent")
-      expect board.starts_with("BOARD 4 ball=0,0 h1=1,1 h2=1,1 h3=1,1 h4=8,-36 ")
-    }
-  })
-}
-
-test "the board and its number survive a power failure" {
-  with_server(() => {
-    _ = join("ana")
-    board = send("ana", "MOVE h7 30 30")[1]
-    power_loss()
-    start([])
-    expect join("bo")[0] == board
-  })
-}
-
-test "a move that can't be saved is shown to nobody" {
-  with_server(() => {
-    for name in ["ana", "bo"] { _ = join(name) }
-    set_disk_fault(:full)
-    expect send("ana", "MOVE h7 30 30") == ["ERR not_saved"]
-    expect receive("bo").is_empty()
-  })
-}
-
-// ## Teaching
-
-test "the board lists the calls that fit" {
-  with_server(() => {
-    start_lesson()
-    expect join("ana")[2] == "FITS time"
-    expect send("ana", "MOVE a9 0 5")[3] == "FITS"
-    expect send("ana", "MOVE a9 0 4")[3] == "FITS man on"
-
-    _ = send("tess", "DEFINE Back! = open behind")
-    expect receive("ana")[2] == "FITS Back! | man on"
-    _ = send("tess", "DROP back")
-    expect receive("ana")[2] == "FITS man on"
-    expect send("tess", "DROP back").last() == "ERR unknown_call"
-  })
-}
-
-test "defining a call again replaces it" {
-  with_server(() => {
-    start_lesson()
-    _ = send("tess", "DEFINE Man on! = pressure behind")
-    expect send("tess", "CALLS") == [
-      "CALL Man on! = pressure behind | Man on!",
-      "CALL time = no pressure within 8 | time",
-      "OK",
-    ]
-  })
-}
-
-test "a line is only run once it has ended, since part of a definition may be another one" {
-  with_server(() => {
-    start_lesson()
-    expect exchange("tess", "DEFINE time = no pressure within 2").is_empty()
-    close("tess")
-    _ = join("ana")
-    expect send("ana", "CALLS")[1] == "CALL time = no pressure within 8 | time"
-  })
-}
-
-test "only a tutor can change the calls" {
-  with_server(() => {
-    start_lesson()
-    _ = join("ana")
-    for line in ["DEFINE time = open", "LABEL es time = solo", "DROP time"] {
-      expect send("ana", line) == ["ERR tutor_only"]
-    }
-
-    reply = write_bytes("ana", "TUTOR {each("", "guess", "tess")}\nDROP time\n", 1s)
-    expect reply.bytes() == "ERR bad_token\n"
-    expect reply.is_closed()
-    expect send("tess", "CALLS").size == 3
-  })
-}
-
-test "a tutor can sign in and send a whole lesson without waiting for the replies" {
-  with_server(() => {
-    lines = exchange("tess", "JOIN Tess en\nTUTOR {token}\n{sample_lesson.utf8_lossy()}")
-    expect lines.count(line => line == "OK") == 2 + 28
-    expect lines.last() == "FITS on your left | time"
-  })
-}
-
-test "a tutor's rights stay with the connection, and not with the name" {
-  with_server(() => {
-    start_lesson()
-    expect send("other", "JOIN tess en")[0] == "OK"
-    expect send("other", "DROP time") == ["ERR tutor_only"]
-
-    close("tess")
-    _ = join("tess")
-    expect send("tess", "DROP time") == ["ERR tutor_only"]
-  })
-}
-
-// Returns all that a learner and some guessers are sent, in a lesson whose tutor has this token.
-fn heard_by_outsiders(secret: Str) -> List<Text> {
-  send_sigterm()
-  start(["TUTORS=tess:{secret}", "DATA=data/{secret}"])
-  var heard = join("ana")
-  join_as_tutor("tess", secret)
-  for line in ["DEFINE time = no pressure", "LABEL en time = alone"] {
-    expect send("tess", line)[0] == "OK"
-  }
-
-  expect send("tess", "SHOUT 3 time")[0] == "OK right"
-
-  for line in [
-    "CALLS", "DROP time", "SHOUT 3 time", "SHOUT 3 back", "SHOUT 9 time", "MIRROR", "HELLO",
-  ] {
-    heard.append(send("ana", line))
-  }
-
-  // These are close to one of the tokens, and not to the other.
-  for guess in [token[..19], "{token}0", token.upper_ascii()] {
-    heard.append(send("{secret} {guess}", "JOIN Bo en\nTUTOR {guess}"))
-  }
-
-  for name in ["ana", "tess"] { close(name) }
-
-  heard
-}
-
-test "nothing that a learner is sent depends on the tutor's token" {
-  with_server(() => {
-    expect heard_by_outsiders(token) == heard_by_outsiders("zyxwvutsrqponmlkjihgfedcba")
-  })
-}
-
-test "whatever fails, a call that was confirmed is kept" {
-  with_server(() => {
-    start_lesson()
-    reply = simulate(() => send("tess", "DEFINE back = open behind"))
-
-    fits = join("ana")[2]
-    expect fits == "FITS back | time" or (fits == "FITS time" and not reply.has("OK"))
-  })
-}
-
-test "whatever fails, a label that was confirmed is kept" {
-  with_server(() => {
-    start_lesson()
-    _ = send("tess", "LABEL es time = tiempo")
-    reply = simulate(() => send("tess", "LABEL es time = solo"))
-
-    fits = join("ana", "es")[2]
-    expect fits == "FITS solo" or (fits == "FITS tiempo" and not reply.has("OK"))
-  })
-}
-
-test "whatever fails, a drop that was confirmed is kept, and a call and its labels go together" {
-  with_server(() => {
-    start_lesson()
-    for line in ["LABEL es time = solo", "LABEL sv time = tid"] { _ = send("tess", line) }
-    reply = simulate(() => send("tess", "DROP time"))
-
-    is_dropped = join("ana", "es")[2] == "FITS"
-    expect is_dropped or not reply.has("OK")
-
-    // Defining it again would show any label that was left behind.
-    start_lesson("tom")
-    expect [join("eva", "es")[2], join("bo", "sv")[2]]
-      == if is_dropped { ["FITS time", "FITS time"] } else { ["FITS solo", "FITS tid"] }
-  })
-}
-
-test "each kind of change to the calls survives a power failure as soon as it's confirmed" {
-  with_server(() => {
-    start_lesson()
-    (line, fits) = each(
-      ("DEFINE back = open behind", "FITS back | time"),
-      ("DEFINE time = pressure", "FITS"),
-      ("LABEL es time = solo", "FITS solo"),
-      ("DROP time", "FITS"),
-    )
-    expect send("tess", line)[0] == "OK"
-    power_loss()
-    start([])
-    expect join("ana", "es")[2] == fits
-  })
-}
-
-test "a change to the calls that's refused or can't be saved is shown to nobody" {
-  with_server(() => {
-    start_lesson()
-    board = join("ana", "es")
-    for line in ["DROP back", "LABEL es back = atrás"] {
-      expect send("tess", line) == ["ERR unknown_call"]
-    }
-
-    set_disk_fault(:full)
-    for line in ["DEFINE time = pressure", "LABEL es time = solo", "DROP time"] {
-      expect send("tess", line) == ["ERR not_saved"]
-    }
-
-    expect receive("ana").is_empty()
-    expect join("eva", "es") == board
-  })
-}
-
-test "a change whose sync fails isn't confirmed" {
-  with_server(() => {
-    start_lesson()
-    set_disk_fault(:error)
-    expect send("tess", "DROP time") == ["ERR maybe_saved"]
-  })
 }
 
 // ## Languages
@@ -762,18 +480,6 @@ test "direction marks are dropped from a phrase or a label, and refused in a nam
   })
 }
 
-test "a byte order mark is ignored at the start of any line, even a blank one" {
-  with_server(() => {
-    start_sample_lesson()
-    expect send("Zoe", "\u{feff}JOIN Zoe fr")[0] == "OK"
-    expect send("tess", "\u{feff}DEFINE hold = no open")[0] == "OK"
-    expect send("tess", "\u{feff}\r").is_empty()
-    for line in ["\u{feff}\u{feff}SCORES", " \u{feff}SCORES", "\u{feff}\u{feff}"] {
-      expect send("tess", line) == ["ERR unknown_command"]
-    }
-  })
-}
-
 // ## Drills
 
 test "drills match exactly, are listed in byte order, and outlast a power failure" {
@@ -790,19 +496,6 @@ test "drills match exactly, are listed in byte order, and outlast a power failur
     start_lesson("tom")
     expect send("tom", "DRILLS")
       == ["B", "b", "b10", "b2", "é", "ｂ", "😀"].map(name => "DRILL {name}") + ["OK"]
-  })
-}
-
-test "a learner can't see or change the drills" {
-  with_server(() => {
-    start_lesson()
-    _ = join("ana")
-    teach("SAVE press")
-    for line in ["SAVE x", "FORGET press", "FORGET nowhere", "DRILLS"] {
-      expect send("ana", line) == ["ERR tutor_only"]
-    }
-
-    expect send("tess", "DRILLS") == ["DRILL press", "OK"]
   })
 }
 
