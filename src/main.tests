@@ -55,7 +55,9 @@ fn expect_all_get(names: [Str], lines: [Text]) {
   for name in names { expect receive(name) == lines }
 }
 
-fn verdicts_in(lines: [Text]) -> List<Text> { lines.filter(line => line.starts_with("VERDICT ")) }
+pub fn verdicts_in(lines: [Text]) -> List<Text> {
+  lines.filter(line => line.starts_with("VERDICT "))
+}
 
 // Returns the SCORE lines that a newcomer gets.
 fn scores() -> List<Text> {
@@ -136,348 +138,6 @@ fn restart_lesson() -> List<Text> {
   join_as_tutor()
   _ = join("Ken", "ja")
   join("Ana", "es")
-}
-
-// ## Languages
-
-test "each language gets its own labels, and the same positions" {
-  with_server(() => {
-    start_lesson()
-    for line in ["LABEL es time = ¡solo!", "LABEL JA Time! = フリー"] { _ = send("tess", line) }
-    views = [join("ana", "es"), join("ken", "ja"), join("bo", "sv")]
-    expect views.map(lines => lines[2]) == ["FITS ¡solo!", "FITS フリー", "FITS time"]
-    expect views.all(lines => lines[..2] == views[0][..2])
-
-    _ = send("tess", "LABEL sv time = tid")
-    expect receive("bo")[2] == "FITS tid"
-    expect send("bo", "CALLS")[1] == "CALL time = no pressure within 8 | tid"
-  })
-}
-
-test "a learner who names a region gets its label, or else the language's" {
-  with_server(() => {
-    start_lesson()
-    _ = send("tess", "LABEL pt time = tem tempo!")
-    expect join("ana", "pt-BR")[2] == "FITS tem tempo!"
-    expect send("ana", "SHOUT 4 time")[1] == "VERDICT 4 ana right time | tem tempo!"
-    expect send("ana", "CALLS")[1] == "CALL time = no pressure within 8 | tem tempo!"
-
-    _ = send("tess", "LABEL pt-br time = tá livre!")
-    expect receive("ana")[2] == "FITS tá livre!"
-    expect join("rui", "pt-pt")[2] == "FITS tem tempo!"
-  })
-}
-
-test "a learner with no label of his own gets another region's, but not another language's" {
-  with_server(() => {
-    start_sample_lesson()
-    for line in ["LABEL de-ch time = Ziit!", "LABEL de-at time = Zeit!"] { teach(line) }
-    for (tag, label) in [("de", "Zeit!"), ("de-de", "Zeit!"), ("de-ch", "Ziit!"), ("den", "time")] {
-      expect join(tag, tag)[2] == "FITS on your left | {label}"
-    }
-
-    teach("LABEL de time = Ruhig!")
-    for tag in ["de", "de-de"] { expect receive(tag)[2] == "FITS on your left | Ruhig!" }
-    expect join("de-at", "de-at")[2] == "FITS on your left | Zeit!"
-  })
-}
-
-test "the variety that shares the most parts is shown everywhere, until a shortening has a label" {
-  with_server(() => {
-    start_sample_lesson()
-    _ = join("Ken", "ja")
-    for line in ["LABEL zh-hans time = 有时间", "LABEL zh-hant-tw time = 有時間"] { teach(line) }
-    (tag, label, later) = each(
-      ("zh-hant", "有時間", "不急"),
-      ("zh-hant-hk", "有時間", "不急"),
-      ("zh", "有时间", "不急"),
-      ("zh-hant-tw", "有時間", "有時間"),
-    )
-    expect join("mei", tag)[2] == "FITS on your left | {label}"
-    expect send("mei", "CALLS").has("CALL time = no pressure within 8 | {label}")
-    _ = send("Ken", "SHOUT 31 time")
-    expect receive("mei")[0] == "VERDICT 31 Ken right time | {label}"
-
-    teach("LABEL zh time = 不急")
-    expect receive("mei")[2] == "FITS on your left | {later}"
-  })
-}
-
-test "a label needs something to see, but only a call needs words" {
-  with_server(() => {
-    start_sample_lesson()
-    _ = join("Ana", "es")
-    for label in ["👈", "⏰", "👍🏽", "←", "!!"] {
-      expect send("tess", "LABEL es on your left = {label}")[0] == "OK"
-      expect receive("Ana")[2] == "FITS {label} | ¡solo!"
-    }
-
-    for line in ["LABEL es time = \u{200b}", "LABEL es time = \u{200f}", "DEFINE 👈 = open"] {
-      expect send("tess", line) == ["ERR bad_arguments"]
-    }
-  })
-}
-
-test "labels outlast a new definition, but not a drop" {
-  with_server(() => {
-    start_lesson()
-    for line in ["LABEL es time = solo", "DEFINE time = no pressure"] { _ = send("tess", line) }
-    expect join("ana", "es")[2] == "FITS solo"
-
-    _ = send("tess", "DROP time")
-    expect send("tess", "LABEL es time = solo") == ["ERR unknown_call"]
-    _ = send("tess", "DEFINE time = no pressure")
-    expect receive("ana").last() == "FITS time"
-  })
-}
-
-// ## Shouting
-
-test "everyone sees a verdict, its position and the players who decided it" {
-  with_server(() => {
-    start_lesson()
-    _ = send("tess", "LABEL es time = ¡solo!")
-    _ = join("ana", "es")
-    _ = join("bo", "sv")
-    reasons: List<Text> = ["AT {kickoff}", "BECAUSE h9=carrier a9=distant"]
-    expect send("ana", "SHOUT 4 TIME!")
-      == ["OK right", "VERDICT 4 ana right time | ¡solo!"] + reasons
-    expect receive("bo") == ["VERDICT 4 ana right time | time"] + reasons
-    expect send("bo", "SHOUT 4 man on")
-      == ["OK wrong", "VERDICT 4 bo wrong man on | man on"] + reasons
-
-    // A label isn't an answer, and a newcomer gets no old verdicts.
-    expect send("ana", "SHOUT 4 ¡solo!").last() == "ERR unknown_call"
-    expect join("ken").size == 3
-  })
-}
-
-test "the right words are heard with Turkish capitals, or with characters that can't be seen" {
-  with_server(() => {
-    start_lesson()
-    (defined, shouted) = each(
-      ("İleri!", "ileri"),
-      ("yalnız", "YALNIZ"),
-      ("turn", "turn\u{203c}\u{fe0f}"),  // This is how a phone types a double exclamation mark.
-      ("می\u{200c}آید", "می آید"),       // Persian's half space
-    )
-    _ = send("tess", "DEFINE {defined} = no pressure")
-    expect send("tess", "SHOUT 4 {shouted}")[0] == "OK right"
-  })
-}
-
-test "an apostrophe that Unicode calls a letter is punctuation too" {
-  with_server(() => {
-    start_sample_lesson()
-    teach("DEFINE м'яч = open")
-    expect send("tess", "SHOUT 30 м\u{2bc}яч")[0] == "OK right"
-    teach("DEFINE м\u{2bc}яч = no open")
-    expect send("tess", "CALLS").count(line => line.starts_with("CALL ")) == 8
-
-    teach("DEFINE to\u{2018}p = open")
-    expect send("tess", "SHOUT 32 to\u{2bb}p")[0] == "OK right"
-    for line in ["DEFINE \u{2bc} = open", "SHOUT 32 \u{2bc}", "SHOUT 32 '"] {
-      expect send("tess", line) == ["ERR bad_arguments"]
-    }
-  })
-}
-
-test "a shout is judged against the board that was on screen, and not the latest" {
-  with_server(() => {
-    start_lesson()
-    _ = join("ana")
-    _ = send("tess", "MOVE a9 0 2")
-    expect receive("ana")[2] == "FITS man on"
-
-    expect send("ana", "SHOUT 3 time")[..3]
-      == ["OK right", "VERDICT 3 ana right time | time", "AT {kickoff}"]
-    expect send("ana", "SHOUT 3 man on")[0] == "OK wrong"
-    expect send("ana", "SHOUT 4 time")[0] == "OK wrong"
-    expect send("ana", "SHOUT 4 man on")[0] == "OK right"
-    for number in [-1, 2, 5] {
-      expect send("ana", "SHOUT {number} time") == ["ERR unknown_board"]
-    }
-  })
-}
-
-test "nobody is judged by a definition that's newer than their board" {
-  with_server(() => {
-    start_lesson()
-    _ = join("ana")
-    for line in ["DEFINE time = no pressure within 20", "DEFINE man on = pressure within 5"] {
-      _ = send("tess", line)
-    }
-
-    expect send("ana", "SHOUT 3 time").last() == "ERR call_changed"
-    expect send("ana", "SHOUT 3 man on")[0] == "OK wrong"
-    expect send("ana", "SHOUT 4 time")[0] == "OK wrong"
-  })
-}
-
-test "a call that was dropped, or changed and changed back, is newer than the boards before that" {
-  with_server(() => {
-    start_lesson()
-    expect join("ana")[2] == "FITS time"
-    (change, refusal) = each(("DROP time", "unknown_call"), ("DEFINE time = open", "call_changed"))
-    _ = send("tess", change)
-    expect send("ana", "SHOUT 3 time").last() == "ERR {refusal}"
-
-    _ = send("tess", "DEFINE time = no pressure within 8")
-    expect receive("ana")[2] == "FITS time"
-    for board in [3, 4] {
-      expect send("ana", "SHOUT {board} time") == ["ERR call_changed"]
-    }
-
-    expect send("ana", "SHOUT 5 time")[0] == "OK right"
-  })
-}
-
-test "shouts that race with a drag get their own board's verdict, and all hear them in one order" {
-  with_server(() => {
-    start_lesson()
-    for name in ["ana", "bo"] { _ = join(name) }
-    requests = [("ana", "SHOUT 3 time"), ("tess", "MOVE a9 0 2"), ("bo", "SHOUT 3 man on")]
-    heard = race(requests).map(verdicts_in)
-    expect heard[0].sorted()
-      == ["VERDICT 3 ana right time | time", "VERDICT 3 bo wrong man on | man on"]
-    expect heard.all(verdicts => verdicts == heard[0])
-  })
-}
-
-test "a client that stops reading delays nobody, and later gets the verdict and the latest board" {
-  with_server(() => {
-    start_lesson()
-    _ = join("slow")
-    for _ in 0..4 {
-      expect exchange("tess", "MIRROR\n".repeat(100)).count(line => line == "OK") == 100
-    }
-
-    expect send("tess", "SHOUT 403 time")[0] == "OK right"
-
-    lines = receive("slow")
-    boards = lines.filter(line => line.starts_with("BOARD"))
-    expect boards.size < 400 and boards.last() == "BOARD 403 {kickoff}"
-    expect lines.has("VERDICT 403 tess right time | time")
-
-    // It can't have had a board on screen that it skipped.
-    expect send("slow", "SHOUT 402 time") == ["ERR unknown_board"]
-  })
-}
-
-// ## Full and half width
-
-test "a shout in full-width letters is heard, and its accents still count" {
-  with_server(() => {
-    start_sample_lesson()
-    _ = join("Ken", "ja")
-    _ = join("Ana", "es")
-    expect send("Ken", "SHOUT 29 ＴＩＭＥ！")[0] == "OK right"
-    expect receive("Ana")[0] == "VERDICT 29 Ken right time | ¡solo!"
-    expect send("Ken", "SHOUT 29 ｍａｎ\u{3000}ｏｎ")[0] == "OK wrong"
-    expect send("Ken", "SHOUT 29 ｔíｍｅ") == ["ERR unknown_call"]
-  })
-}
-
-test "half-width katakana names a call, but not without its voicing marks or as hiragana" {
-  with_server(() => {
-    start_sample_lesson()
-    _ = join("Ken", "ja")
-    teach("DEFINE バック = no pressure")
-    expect send("Ken", "SHOUT 30 ﾊﾞｯｸ").has("OK right")
-    for phrase in ["ﾊｯｸ", "ばっく"] {
-      expect send("Ken", "SHOUT 30 {phrase}") == ["ERR unknown_call"]
-    }
-
-    teach("DROP ﾊﾞｯｸ")
-    expect send("Ken", "SHOUT 30 バック").last() == "ERR unknown_call"
-  })
-}
-
-test "defining a call at another width replaces it, and it's shown as it was typed" {
-  with_server(() => {
-    start_sample_lesson()
-    _ = join("Ken", "ja")
-    teach("DEFINE 1-2 = no pressure")
-    teach("DEFINE １－２ = pressure")
-    calls = send("Ken", "CALLS").filter(line => line.starts_with("CALL "))
-    expect calls.size == 8 and calls.has("CALL １－２ = pressure | １－２")
-    expect send("Ken", "SHOUT 31 1-2")[0] == "OK wrong"
-
-    teach("DROP 1-2")
-    expect send("Ken", "CALLS").count(line => line.starts_with("CALL ")) == 7
-  })
-}
-
-test "a label finds its call at another width, and is shown as it was typed" {
-  with_server(() => {
-    start_sample_lesson()
-    _ = join("Ken", "ja")
-    teach("LABEL ja ｔｉｍｅ = ﾌﾘｰ｜ＯＫ")
-    expect receive("Ken")[2] == "FITS on your left | ﾌﾘｰ｜ＯＫ"
-  })
-}
-
-test "a long call is found with full-width spaces between its full-width words" {
-  with_server(() => {
-    start_sample_lesson()
-    phrase = "get it out of your feet and hit it long to the big man up top as soon as it is on"
-    teach("DEFINE {phrase} = open")
-    wide = phrase.char_list()
-      .map(c => {
-        if c == ' ' {
-          "\u{3000}"
-        } else {
-          "{Char.of(u32(Int(c) + 0xfee0)) else panic("it's wide")}"
-        }
-      })
-      .join("")
-
-    expect send("tess", "SHOUT 30 {wide}")[0] == "OK right"
-    for line in ["LABEL es {wide} = largo", "DROP {wide}"] { teach(line) }
-  })
-}
-
-// Each is a letter's shortest spelling, and then the one at its other width.
-const widths: List<(Text, Text)> = [
-  ("a", "ａ"),
-  ("7", "７"),
-  ("ク", "ｸ"),
-  ("バ", "ﾊﾞ"),
-  ("ㅋ", "ﾻ"),
-]
-
-test "a call of any size up to the limit is shouted, labeled and dropped at any width" (seed: u64) {
-  var rng = random.new(seed), defined = "", typed = ""
-  size = if rng.below(2) == 0 { 120 } else { 1 + rng.below(120) }
-  while defined.size < size {
-    (shortest, other) = widths[rng.below(widths.size)]
-    if defined.size + shortest.size > size { continue }
-    defined.add(shortest)
-    typed.add(if rng.below(4) == 0 { shortest } else { other })
-  }
-
-  with_server(() => {
-    join_as_tutor()
-    for line in ["DEFINE {defined} = no pressure", "LABEL en {typed} = free"] { teach(line) }
-
-    expect send("tess", "SHOUT 3 {typed}")[..2]
-      == ["OK right", "VERDICT 3 tess right {defined} | free"]
-    expect send("tess", "DROP {typed}").last() == "FITS"
-  })
-}
-
-// ## Pasted text
-
-test "direction marks are dropped from a phrase or a label, and refused in a name" {
-  with_server(() => {
-    start_sample_lesson()
-    _ = join("Omar", "ar")
-    (before, after) = each(("\u{200f}", "\u{200f}"), ("\u{202b}", "\u{202c}"))
-    expect send("tess", "LABEL ar time = {before}وقت{after}")[0] == "OK"
-    expect receive("Omar")[2] == "FITS on your left | وقت"
-    expect send("Omar", "SHOUT 29 time\u{200e}")[0] == "OK right"
-    expect send("other", "JOIN Omar\u{200f} ar") == ["ERR bad_arguments"]
-  })
 }
 
 // ## Drills
@@ -1104,25 +764,6 @@ test "a reveal that's still being saved, or can't be, doesn't let its board be e
     wait(15s)
     expect receive("ana")[0] == "BOARD 5 {kickoff}"
     expect send("ana", "EXPLAIN 4") == only_time
-  })
-}
-
-// ## Who is blamed
-
-test "a teammate who's too far away is only blamed for that if he's open" {
-  with_server(() => {
-    start_sample_lesson()
-    teach("MOVE ball 0 30 h9 0 30 h10 -19 40 h11 -23 30")
-    far = send("tess", "SHOUT 30 on your left")
-    expect far[0] == "OK wrong" and far[3] == "BECAUSE h9=carrier h11=distant"
-
-    teach("MOVE a9 -10 30")
-    reasons = "h9=carrier h10=offside h11=covered a9=blocking"
-    blocked = send("tess", "SHOUT 31 on your left")
-    expect blocked[0] == "OK wrong" and blocked[3] == "BECAUSE {reasons}"
-
-    teach("DEFINE hold = no open left within 20")
-    expect send("tess", "EXPLAIN 32")[0] == "WHY hold | hold | {reasons}"
   })
 }
 
