@@ -51,7 +51,7 @@ pub fn race(requests: [(Str, Str)]) -> List<List<Text>> {
   simulate(only: [], () => tasks.map(requests, ((name, line)) => send(name, line) + receive(name)))
 }
 
-fn expect_all_get(names: [Str], lines: [Text]) {
+pub fn expect_all_get(names: [Str], lines: [Text]) {
   for name in names { expect receive(name) == lines }
 }
 
@@ -74,7 +74,7 @@ pub const kickoff = "ball=0,0 h1=0,-50 h2=24,-32 h3=-24,-32 h4=8,-36 h5=-8,-36 h
   + "h8=8,-20 h9=0,-1 h10=-10,-3 h11=-24,-16 a1=0,50 a2=-24,32 a3=24,32 a4=-8,36 a5=8,36 a6=8,20 "
   + "a7=-24,16 a8=-8,20 a9=0,10 a10=10,10 a11=24,16"
 
-const pressed = kickoff.replace("a9=0,10", "a9=0,3")
+pub const pressed = kickoff.replace("a9=0,10", "a9=0,3")
 
 // ## Lessons to start from
 
@@ -87,7 +87,7 @@ pub fn start_lesson(tutor: Str = "tess") {
 }
 
 // Opens a question on board 4, where only `time` fits. It's short, so a simulation gets more runs.
-fn ask_time() {
+pub fn ask_time() {
   start_lesson()
   for line in ["SAVE x", "ASK x"] { teach(line) }
 }
@@ -101,7 +101,7 @@ pub fn start_sample_lesson() {
 }
 
 // Has Ken and Ana join the sample lesson, and saves three drills. The board is then number 31.
-fn save_drills() {
+pub fn save_drills() {
   start_sample_lesson()
   _ = join("Ken", "ja")
   _ = join("Ana", "es")
@@ -113,7 +113,7 @@ fn save_drills() {
 }
 
 // Saves the drills, and asks `press` as board 32.
-fn ask_press() {
+pub fn ask_press() {
   save_drills()
   expect send("tess", "ASK press") == ["OK", "BOARD 32 {pressed}", "QUESTION 32 0"]
   expect_all_get(["Ana", "Ken"], ["BOARD 32 {pressed}", "QUESTION 32 0"])
@@ -130,7 +130,7 @@ fn answer_press() {
 }
 
 // Kills the server, and has the three rejoin. Returns the board's lines that Ana gets.
-fn restart_lesson() -> List<Text> {
+pub fn restart_lesson() -> List<Text> {
   kill()
   for name in ["tess", "Ken", "Ana"] { close(name) }
 
@@ -138,114 +138,6 @@ fn restart_lesson() -> List<Text> {
   join_as_tutor()
   _ = join("Ken", "ja")
   join("Ana", "es")
-}
-
-// ## Drills
-
-test "drills match exactly, are listed in byte order, and outlast a power failure" {
-  with_server(() => {
-    start_lesson()
-    for name in ["😀", "ｂ", "é", "b2", "b10", "b", "B", "b", "gone"] {
-      expect send("tess", "SAVE {name}") == ["OK"]
-    }
-
-    expect send("tess", "FORGET Gone") == ["ERR unknown_drill"]
-    expect send("tess", "FORGET gone") == ["OK"]
-    power_loss()
-    start([])
-    start_lesson("tom")
-    expect send("tom", "DRILLS")
-      == ["B", "b", "b10", "b2", "é", "ｂ", "😀"].map(name => "DRILL {name}") + ["OK"]
-  })
-}
-
-// ## Questions
-
-test "only a tutor asks, and only a saved drill that some call fits" {
-  with_server(() => {
-    save_drills()
-    expect send("tess", "DRILLS") == ["DRILL kickoff", "DRILL loose", "DRILL press", "OK"]
-    for (line, reply) in [
-      ("ASK loose", "ERR nothing_fits"),
-      ("ASK Press", "ERR unknown_drill"),
-      ("ASK press twice", "ERR bad_arguments"),
-      ("REVEAL", "ERR no_question"),
-      ("FORGET loose", "OK"),
-      ("FORGET loose", "ERR unknown_drill"),
-    ] {
-      expect send("tess", line) == [reply]
-    }
-
-    for line in ["SAVE x", "FORGET press", "DRILLS", "ASK press", "REVEAL", "CLEAR"] {
-      expect send("Ana", line) == ["ERR tutor_only"]
-    }
-
-    expect join("bo")[0].starts_with("BOARD 31 ")
-  })
-}
-
-test "a question's board has no marks or calls, and nothing changes until it's revealed" {
-  with_server(() => {
-    save_drills()
-    calls = send("Ana", "CALLS")
-    teach("ASK press")
-    expect_all_get(["Ana", "Ken"], ["BOARD 32 {pressed}", "QUESTION 32 0"])
-    expect join("bo") == ["BOARD 32 {pressed}", "QUESTION 32 0"]
-
-    for line in ["MOVE a9 0 30", "MIRROR", "RESET"] {
-      for name in ["Ana", "tess"] { expect send(name, line) == ["ERR question_open"] }
-    }
-
-    for line in [
-      "DEFINE time = open",
-      "LABEL es nothing = nada",
-      "DROP time",
-      "DROP nothing",
-      "SAVE x",
-      "FORGET press",
-      "FORGET nowhere",
-      "ASK press",
-      "ASK loose",
-      "ASK nowhere",
-      "CLEAR",
-    ] {
-      expect send("tess", line) == ["ERR question_open"]
-      expect send("Ana", line) == ["ERR tutor_only"]
-    }
-
-    expect send("Ana", "REVEAL") == ["ERR tutor_only"]
-    expect send("Ana", "MOVE a9 0 99") == ["ERR bad_arguments"]
-    expect send("Ana", "CALLS") == calls and calls.size == 8
-    expect send("tess", "DRILLS") == ["DRILL kickoff", "DRILL loose", "DRILL press", "OK"]
-  })
-}
-
-test "a question outlasts its tutor's connection, and any tutor can reveal it" {
-  with_server(() => {
-    ask_press()
-    close("tess")
-    join_as_tutor("tom")
-    expect send("tom", "REVEAL")[0] == "OK"
-
-    lines = receive("Ana")
-    expect lines.size == 3 and lines[0] == "BOARD 33 {pressed}" and lines[1].starts_with("MARKS ")
-    expect lines[2] == "FITS ¡atrás! | ¡te llegan! | ¡a tu izquierda!"
-    expect send("Ana", "RESET")[..2] == ["OK", "BOARD 34 {kickoff}"]
-  })
-}
-
-test "a drill is asked as it was last saved, if a call fits it the way round that it's asked" {
-  with_server(() => {
-    join_as_tutor()
-    for line in ["MOVE ball 0 20", "SAVE x", "RESET", "SAVE x"] { teach(line) }
-    expect send("tess", "ASK x") == ["ERR nothing_fits"]
-
-    teach("DEFINE right = open right within 20")
-    expect send("tess", "ASK x") == ["ERR nothing_fits"]
-    expect send("tess", "ASK x mirrored")[1].contains(" h10=10,-3 ")
-    teach("REVEAL")
-    expect send("tess", "ASK x") == ["ERR nothing_fits"]
-  })
 }
 
 // ## Answers
@@ -420,29 +312,6 @@ test "a shout that races with two reveals is shown once, and scored just if it w
   })
 }
 
-test "a move that races with a question comes before it or is refused" {
-  with_server(() => {
-    save_drills()
-    heard = race([("Ana", "RESET"), ("tess", "ASK press")])
-    number = if heard[0].has("ERR question_open") { 32 } else { 33 }
-    expect receive("Ken").last_items(2) == ["BOARD {number} {pressed}", "QUESTION {number} 0"]
-  })
-}
-
-test "a shout that races with a question is shown before it or is refused" {
-  with_server(() => {
-    start_lesson()
-    teach("SAVE x")
-    for name in ["Ana", "Ken"] { _ = join(name) }
-    heard = race([("Ana", "SHOUT 3 time"), ("tess", "ASK x")])
-    expect heard[0].has("OK right") != heard[0].has("ERR question_open")
-
-    lines = receive("Ken")
-    expect verdicts_in(lines).size == if heard[0].has("OK right") { 1 } else { 0 }
-    expect lines.last_items(2) == ["BOARD 4 {kickoff}", "QUESTION 4 0"]
-  })
-}
-
 test "whatever fails, an answer that's sent again counts once, and a noted one stands" {
   with_server(() => {
     ask_time()
@@ -504,266 +373,6 @@ test "nobody is told that he has answered while that answer could still be lost"
     expect send("other", "SHOUT 32 time").is_empty()
     wait(15s)
     expect receive("other") == ["ERR already_answered", "QUESTION 32 1"]
-  })
-}
-
-test "a client that stops reading gets each question's verdicts, and then the latest question" {
-  with_server(() => {
-    start_lesson()
-    _ = join("slow")
-    teach("SAVE x")
-    for _ in 0..4 { _ = exchange("tess", "MIRROR\n".repeat(100)) }
-    for line in ["ASK x", "SHOUT 404 time", "REVEAL", "ASK x"] { _ = send("tess", line) }
-    expect send("tess", "SHOUT 406 man on") == ["OK noted", "QUESTION 406 1"]
-
-    lines = receive("slow")
-    expect verdicts_in(lines) == ["VERDICT 404 tess right time | time"]
-    expect lines.last_items(2) == ["BOARD 406 {kickoff}", "QUESTION 406 1"]
-  })
-}
-
-// Returns all that Ana and a newcomer are sent during a question, which is about the same position
-// each time. The drill's name, whether `time` fits, and what the two learners answer all vary.
-fn heard_before_reveal(drill: Str, time: Rule, calls: (Word, Word)) -> List<Text> {
-  send_sigterm()
-  start(["DATA=data/{drill}"])
-  start_lesson()
-  for line in ["DEFINE back = open", "DEFINE time = {time.text}", "SAVE {drill}", "ASK {drill}"] {
-    teach(line)
-  }
-
-  var heard = join("ana")
-  expect send("ken", "JOIN ken en\nSHOUT 6 {calls.0.name}").has("OK noted")
-  for line in [
-    "EXPLAIN 6",
-    "SHOUT 6 {calls.1.name}",
-    "EXPLAIN 6",
-    "SHOUT 6 time",
-    "SCORES",
-    "DRILLS",
-    "REVEAL",
-    "MIRROR",
-  ] {
-    heard.append(send("ana", line))
-  }
-
-  heard.append(join("bo"))
-  for name in ["tess", "ken", "ana", "bo"] { close(name) }
-
-  heard
-}
-
-test "before the reveal, what a learner is sent doesn't depend on what fits or was answered" {
-  with_server(() => {
-    time = each(Rule.free, Rule.pressed)
-    calls = (each(Word.back, Word.time), each(Word.back, Word.time))
-    expect heard_before_reveal("one", time, calls)
-      == heard_before_reveal("another", :free, (:time, :time))
-  })
-}
-
-// ## Explanations
-
-const kickoff_in_spanish: List<Text> = [
-  "WHY on your left | ¡a tu izquierda! | h9=carrier h10=open",
-  "WHY time | ¡solo! | h9=carrier a9=distant",
-  "OK",
-]
-
-const go_back_roles =
-  "h9=carrier a9=pressing h1=open h2=open h3=open h4=open h5=open h6=open h8=open"
-
-const pressed_in_spanish: List<Text> = [
-  "WHY go back | ¡atrás! | {go_back_roles}",
-  "WHY man on | ¡te llegan! | h9=carrier a9=pressing",
-  "WHY on your left | ¡a tu izquierda! | h9=carrier h10=open",
-  "OK",
-]
-
-// Has the tutor make a new board, which is all that anyone has been sent since the last one.
-fn show_board(line: Str, learners: [Str] = ["Ana", "Ken"]) {
-  for lines in [send("tess", line).split_off(1)] + learners.map(name => receive(name)) {
-    expect lines.map(sent => sent.cut(' ').0) == ["BOARD", "MARKS", "FITS"]
-  }
-}
-
-test "a learner is quietly told what he could have shouted, for any board that he was sent" {
-  with_server(() => {
-    start_sample_lesson()
-    _ = join("Ken", "ja")
-    _ = join("Ana", "es")
-    expect send("Ana", "EXPLAIN 29") == kickoff_in_spanish
-    expect_all_get(["tess", "Ken"], [])
-
-    show_board("MOVE a9 0 3")
-    expect send("Ken", "EXPLAIN 30") == [
-      "WHY go back | go back | {go_back_roles}",
-      "WHY man on | man on | h9=carrier a9=pressing",
-      "WHY on your left | on your left | h9=carrier h10=open",
-      "OK",
-    ]
-    expect send("Ana", "EXPLAIN 29") == kickoff_in_spanish
-
-    show_board("MIRROR")
-    expect send("Ana", "EXPLAIN 31") == [
-      "WHY go back | ¡atrás! | {go_back_roles}",
-      "WHY man on | ¡te llegan! | h9=carrier a9=pressing",
-      "WHY on your right | ¡a tu derecha! | h9=carrier h10=open",
-      "OK",
-    ]
-
-    show_board("MOVE ball 0 20")
-    expect send("Ana", "EXPLAIN 32") == ["OK"]
-
-    for line in ["EXPLAIN", "EXPLAIN last", "EXPLAIN 30 time"] {
-      expect send("Ana", line) == ["ERR bad_arguments"]
-    }
-
-    for number in [33, -1] {
-      expect send("Ana", "EXPLAIN {number}") == ["ERR unknown_board"]
-    }
-
-    _ = join("Zoe", "fr")
-    expect send("Zoe", "EXPLAIN 30") == ["ERR unknown_board"]
-    expect send("Zoe", "EXPLAIN 32") == ["OK"]
-
-    for line in [
-      "DEFINE man on = pressure within 4",
-      "DROP go back",
-      "LABEL es on your left = ¡izquierda!",
-    ] {
-      show_board(line, ["Ana", "Ken", "Zoe"])
-    }
-
-    expect send("Ana", "EXPLAIN 30")
-      == ["WHY on your left | ¡izquierda! | h9=carrier h10=open", "OK"]
-    expect send("Ana", "SCORES") == ["OK"]
-    expect_all_get(["tess", "Ken", "Zoe"], [])
-    expect join("bo")[0].starts_with("BOARD 35 ")
-  })
-}
-
-test "a call that's only retyped is still explained, but not one that's dropped and put back" {
-  with_server(() => {
-    start_lesson()
-    _ = join("ana")
-    teach("DEFINE Time! = no pressure within 8")
-    expect send("ana", "EXPLAIN 3")[3..] == ["WHY Time! | Time! | h9=carrier a9=distant", "OK"]
-
-    for line in ["DROP time", "DEFINE time = no pressure within 8"] { teach(line) }
-    _ = receive("ana")
-    expect send("ana", "EXPLAIN 3") == ["OK"]
-    expect send("ana", "EXPLAIN 6") == ["WHY time | time | h9=carrier a9=distant", "OK"]
-  })
-}
-
-test "no board is explained to anyone from a question until its reveal" {
-  with_server(() => {
-    ask_press()
-    expect send("Ken", "SHOUT 32 time")[0] == "OK noted"
-    expect_all_get(["tess", "Ana"], ["QUESTION 32 1"])
-    for name in ["Ana", "Ken", "tess"] {
-      for number in [29, 30, 32] {
-        expect send(name, "EXPLAIN {number}") == ["ERR question_open"]
-      }
-    }
-
-    expect send("Ana", "EXPLAIN 33") == ["ERR unknown_board"]
-    expect send("Ana", "SHOUT 32 man on") == ["OK noted", "QUESTION 32 2"]
-
-    _ = restart_lesson()
-    expect send("Ana", "EXPLAIN 32") == ["ERR question_open"]
-
-    teach("REVEAL")
-    _ = receive("Ana")
-    expect send("Ana", "EXPLAIN 32") == pressed_in_spanish
-
-    teach("ASK kickoff")
-    _ = receive("Ana")
-    for number in [32, 34] {
-      expect send("Ana", "EXPLAIN {number}") == ["ERR question_open"]
-    }
-  })
-}
-
-test "an earlier board doesn't give a question away, even when its drill is asked again" {
-  with_server(() => {
-    start_sample_lesson()
-    _ = join("Ken", "ja")
-    for line in ["MOVE a9 0 3", "SAVE press"] { teach(line) }
-    _ = join("Ana", "es")
-    teach("ASK press")
-    for name in ["Ana", "Ken"] { _ = receive(name) }
-
-    for line in ["EXPLAIN 30", "SHOUT 30 man on", "SHOUT 30 nonsense"] {
-      expect send("Ana", line) == ["ERR question_open"]
-    }
-
-    expect send("tess", "EXPLAIN 29") == ["ERR question_open"]
-    expect_all_get(["tess", "Ana", "Ken"], [])
-    for line in ["EXPLAIN 29", "SHOUT 29 time"] {
-      expect send("Ana", line) == ["ERR unknown_board"]
-    }
-
-    for line in ["EXPLAIN 30 time", "SHOUT 30 ?!"] {
-      expect send("Ana", line) == ["ERR bad_arguments"]
-    }
-
-    expect send("Ana", "SHOUT 31 man on") == ["OK noted", "QUESTION 31 1"]
-    teach("REVEAL")
-    expect receive("Ana").has("BOARD 32 {pressed}")
-    expect send("Ana", "SHOUT 30 man on")[0] == "OK right"
-    expect send("Ana", "EXPLAIN 30") == pressed_in_spanish
-
-    teach("ASK press mirrored")
-    _ = receive("Ana")
-    for number in [31, 32] {
-      expect send("Ana", "EXPLAIN {number}") == ["ERR question_open"]
-    }
-
-    expect send("Ana", "SCORES") == ["SCORE Ana 1 1", "OK"]
-  })
-}
-
-test "a learner who joins after the drill is saved and the board is reset never sees its FITS" {
-  with_server(() => {
-    start_sample_lesson()
-    for line in ["MOVE a9 0 3", "SAVE press", "RESET"] { teach(line) }
-    expect join("Ana", "es")[0] == "BOARD 31 {kickoff}"
-    teach("ASK press")
-    expect receive("Ana") == ["BOARD 32 {pressed}", "QUESTION 32 0"]
-  })
-}
-
-const only_time: List<Text> = ["WHY time | time | h9=carrier a9=distant", "OK"]
-
-test "explanations that race with a drag and a shout are each for their own board" {
-  with_server(() => {
-    start_lesson()
-    for name in ["ana", "bo"] { _ = join(name) }
-    heard =
-      race([("ana", "EXPLAIN 3"), ("tess", "MOVE a9 0 2"), ("bo", "SHOUT 3 man on\nEXPLAIN 3")])
-    expect heard.map(lines => lines.count(line => line.starts_with("WHY "))) == [1, 0, 1]
-    for lines in [heard[0], heard[2]] { expect lines.join("\n").contains(only_time.join("\n")) }
-  })
-}
-
-test "a reveal that's still being saved, or can't be, doesn't let its board be explained" {
-  with_server(() => {
-    ask_time()
-    _ = join("ana")
-    set_disk_fault(:full)
-    expect send("tess", "REVEAL") == ["ERR not_saved"]
-    expect send("ana", "EXPLAIN 4") == ["ERR question_open"]
-
-    set_disk_fault(:ok)
-    wait(1m)
-    set_disk_fault(:slow(5s))
-    expect send("tess", "REVEAL").is_empty()
-    expect send("ana", "EXPLAIN 4") == ["ERR question_open"]
-    wait(15s)
-    expect receive("ana")[0] == "BOARD 5 {kickoff}"
-    expect send("ana", "EXPLAIN 4") == only_time
   })
 }
 
