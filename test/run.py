@@ -14,10 +14,12 @@ LONG_NAMES = [f"{i:064}" for i in range(500)]
 LESSON = Path(__file__).resolve().parent.parent / "lessons" / "english.txt"
 
 # Data folders that earlier builds left, after they were given the sample lesson. before-questions is
-# from the last build without questions. The rest are from the last in which U+02BC was a letter:
+# from the last build without questions. These are from the last in which U+02BC was a letter:
 #   before-apostrophes  DEFINE m\u02bca = open, and LABEL es time = \u200b
 #   wordless-call       DEFINE \u02bc = open, and LABEL es \u02bc = coma
 #   matching-calls      DEFINE m\u02bca = open, and DEFINE m'a = no open
+# And this is from the first in which it wasn't:
+#   open-question       SAVE kickoff, ASK kickoff, and Ana's SHOUT 30 time
 OLD_FOLDERS = Path(__file__).resolve().parent / "folders"
 
 
@@ -131,8 +133,19 @@ def use_a_call_that_is_only_an_apostrophe():
         assert ana.ask(f"SHOUT 31 {apostrophe}") == "OK right"
     tutor = sign_in_tutor()
     assert tutor.ask("DROP") == "ERR bad_arguments"
+    assert tutor.ask("DEFINE \u02bc = offside") == "ERR bad_arguments"
+    assert tutor.ask("HELLO ?!") == "ERR unknown_command"
     tutor.change("DROP \u02bc")
     assert ana.ask("SHOUT 31 \u02bc") == "ERR bad_arguments"
+
+
+def reveal_an_old_answer():
+    ana = Client("Ana", "es")
+    assert ana.latest["QUESTION"] == "30 1"
+    assert ana.ask("SHOUT 30 man on") == "ERR already_answered"
+    assert sign_in_tutor().ask("REVEAL") == "OK"
+    assert ana.read_until("VERDICT") == "VERDICT 30 Ana right time | ¡solo!"
+    assert ana.read_until("BECAUSE") == "BECAUSE h9=carrier a9=distant"
 
 
 def refuse_calls_that_now_match(data):
@@ -249,6 +262,7 @@ with_server("lesson", paste_the_longest_call_and_label)
 with_server("before-questions", open_an_old_folder)
 with_server("before-apostrophes", keep_an_old_apostrophe_and_a_blank_label)
 with_server("wordless-call", use_a_call_that_is_only_an_apostrophe)
+with_server("open-question", reveal_an_old_answer)
 refuse_calls_that_now_match("matching-calls")
 with_server("full", fill_the_calls)
 with_server("full", use_the_longest_call_at_full_width)

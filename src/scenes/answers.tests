@@ -2,7 +2,7 @@
 import server/scenarios { close, set_disk_fault, wait }
 import ../main {
   ask_press, ask_time, expect_all_get, join, join_as_tutor, kickoff, pressed, race, receive,
-  restart_lesson, send, teach, verdicts_in, with_server,
+  restart_lesson, send, start_sample_lesson, teach, verdicts_in, with_server,
 }
 
 with scenarios
@@ -132,6 +132,31 @@ test "scores only count answers, and only once they're revealed" {
 
     ask_kickoff_twice()
     expect scores() == ["SCORE Ana 1 2", "SCORE Ken 1 2"]
+  })
+}
+
+test "a learner who's away at the reveal is scored, but isn't sent the verdict later" {
+  with_server(() => {
+    start_sample_lesson()
+    _ = join("Ana", "es")
+    expect send("Ana", "MOVE a9 0 3")[0] == "OK"
+    for line in ["SAVE press", "DEFINE man on = pressure within 3", "ASK press"] { teach(line) }
+    expect send("Ana", "SHOUT 32 man on").has("OK noted")
+    close("Ana")
+
+    // The drill is judged by the calls of the day, and not by those that it was saved with.
+    expect send("tess", "REVEAL")[..5] == [
+      "QUESTION 32 1",
+      "OK",
+      "VERDICT 32 Ana wrong man on | man on",
+      "AT {pressed}",
+      "BECAUSE h9=carrier a9=distant",
+    ]
+
+    lines = join("Ana", "es")
+    expect lines.size == 3 and lines[0] == "BOARD 33 {pressed}"
+    expect send("Ana", "SCORES") == ["SCORE Ana 0 1", "OK"]
+    expect send("Ana", "EXPLAIN 32") == ["ERR unknown_board"]
   })
 }
 

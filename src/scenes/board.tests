@@ -1,6 +1,6 @@
 // Moving the ball and the players.
 import server/scenarios { power_loss, set_disk_fault, start }
-import ../main { join, kickoff, race, receive, send, with_server }
+import ../main { join, kickoff, pressed, race, receive, send, start_sample_lesson, with_server }
 
 with scenarios
 
@@ -13,6 +13,15 @@ test "everyone sees a move, a mirroring and a reset" {
 
     expect send("bo", "MIRROR")[1].starts_with("BOARD 3 ball=0.5,10 h1=-3,-40 h2=-24,-32 ")
     expect send("bo", "RESET")[1] == "BOARD 4 {kickoff}"
+  })
+}
+
+test "a piece that's moved twice in one request ends where it was put last, on one new board" {
+  with_server(() => {
+    start_sample_lesson()
+    lines = send("tess", "MOVE a9 0 30 a9 0 3")
+    expect lines.size == 4 and lines[..2] == ["OK", "BOARD 30 {pressed}"]
+    expect lines[3] == "FITS go back | man on | on your left"
   })
 }
 

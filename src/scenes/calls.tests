@@ -1,6 +1,6 @@
 // Defining and dropping calls, and keeping each change to them.
 import server/scenarios { power_loss, set_disk_fault, start }
-import ../main { join, receive, send, start_lesson, with_server }
+import ../main { join, receive, send, start_lesson, start_sample_lesson, teach, with_server }
 
 with scenarios
 
@@ -28,6 +28,19 @@ test "defining a call again replaces it" {
       "CALL time = no pressure within 8 | time",
       "OK",
     ]
+  })
+}
+
+test "conditions are listed in their shortest form, and may be ones that can never hold" {
+  with_server(() => {
+    start_sample_lesson()
+    teach("DEFINE never = PRESSURE across within 5.0")
+    teach("DEFINE any = open anywhere within 126")
+    calls = send("tess", "CALLS")
+    expect calls.has("CALL any = open | any") and calls.has("CALL never = pressure across | never")
+
+    lines = send("tess", "SHOUT 31 never")
+    expect lines[0] == "OK wrong" and lines[3] == "BECAUSE h9=carrier"
   })
 }
 

@@ -19,11 +19,13 @@ test "whoever joins is sent the board" {
 test "a bad first line closes the connection, and the lines after it aren't run" {
   with_server(() => {
     for (line, refusal) in [
+      ("", "unknown_command"),
       ("HELLO", "unknown_command"),
       ("RESET", "join_first"),
       ("JOIN Ana", "bad_arguments"),
+      ("SHOUT 1 ?!", "bad_arguments"),
     ] {
-      reply = write_bytes(line, "{line}\nJOIN Ana es\n", 1s)
+      reply = write_bytes("sends {line}", "{line}\nJOIN Ana es\n", 1s)
       expect reply.bytes() == "ERR {refusal}\n"
       expect reply.is_closed()
     }
@@ -47,6 +49,16 @@ test "a learner who only watches stays connected, and doesn't hold up a shutdown
 test "a line that's too long closes the connection" {
   with_server(() => {
     expect send("ana", "x".repeat(2000)) == ["BYE line_too_long"]
+  })
+}
+
+test "a line may have 1,024 bytes, not counting its ending" {
+  with_server(() => {
+    start_sample_lesson()
+    _ = join("Ana", "es")
+    ending = each("\n", "\r\n")
+    expect exchange("Ana", "SCORES".pad_end(1024) + ending) == ["OK"]
+    expect exchange("Ana", "SCORES".pad_end(1025) + ending) == ["BYE line_too_long"]
   })
 }
 

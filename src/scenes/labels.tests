@@ -82,6 +82,20 @@ test "a label needs something to see, but only a call needs words" {
   })
 }
 
+test "two calls may share a label, and each is judged by its own conditions" {
+  with_server(() => {
+    start_sample_lesson()
+    _ = join("Ana", "es")
+    teach("LABEL es on your left = ¡solo!")
+    expect receive("Ana")[2] == "FITS ¡solo! | ¡solo!"
+
+    teach("LABEL es man on = ¡solo!")
+    _ = receive("Ana")
+    expect send("Ana", "SHOUT 31 man on")[..2]
+      == ["OK wrong", "VERDICT 31 Ana wrong man on | ¡solo!"]
+  })
+}
+
 test "labels outlast a new definition, but not a drop" {
   with_server(() => {
     start_lesson()

@@ -39,6 +39,24 @@ test "an apostrophe that Unicode calls a letter is punctuation too" {
   })
 }
 
+test "punctuation alone is malformed, but an invisible character gets the later refusals" {
+  with_server(() => {
+    start_sample_lesson()
+    _ = join("Ana", "es")
+    for (request, refusal) in [
+      ("SHOUT 29", "unknown_call"),
+      ("SHOUT 99", "unknown_board"),
+      ("DROP", "tutor_only"),
+    ] {
+      expect send("Ana", "{request} ?!") == ["ERR bad_arguments"]
+      expect send("Ana", "{request} \u{200b}") == ["ERR {refusal}"]
+    }
+
+    expect send("tess", "LABEL es ?! = solo") == ["ERR bad_arguments"]
+    expect send("tess", "LABEL es \u{200b} = solo") == ["ERR unknown_call"]
+  })
+}
+
 test "direction marks are dropped from a phrase or a label, and refused in a name" {
   with_server(() => {
     start_sample_lesson()
@@ -77,6 +95,15 @@ test "half-width katakana names a call, but not without its voicing marks or as 
 
     teach("DROP ﾊﾞｯｸ")
     expect send("Ken", "SHOUT 30 バック").last() == "ERR unknown_call"
+  })
+}
+
+test "a free-standing voicing mark is a symbol, so it's ignored" {
+  with_server(() => {
+    start_sample_lesson()
+    for line in ["DEFINE ハック = pressure", "DEFINE バック = no pressure"] { teach(line) }
+    expect send("tess", "SHOUT 31 ハ\u{309b}ック")[..2]
+      == ["OK wrong", "VERDICT 31 tess wrong ハック | ハック"]
   })
 }
 

@@ -43,6 +43,17 @@ test "a teammate who's too far away is only blamed for that if he's open" {
   })
 }
 
+test "each condition gives roles by its own range, so one player can have two" {
+  with_server(() => {
+    start_sample_lesson()
+    marks = send("tess", "DEFINE turn = pressure within 12 and no pressure")[2]
+    expect marks.starts_with("MARKS ") and not marks.contains("a9=")
+
+    lines = send("tess", "SHOUT 30 turn")
+    expect lines[0] == "OK right" and lines[3] == "BECAUSE h9=carrier a9=pressing a9=distant"
+  })
+}
+
 test "a shout is judged against the board that was on screen, and not the latest" {
   with_server(() => {
     start_lesson()
