@@ -1,6 +1,6 @@
 import random
-import ./drills { draw_conditions, drill, high_line, scatter }
 import ./model
+import ./positions { arranged, high_line, scatter }
 
 fn wants(measure: Measure, direction: Direction = :anywhere, range: Length = 1260) -> Condition {
   Condition { is_wanted: true, measure, direction, range }
@@ -9,7 +9,7 @@ fn wants(measure: Measure, direction: Direction = :anywhere, range: Length = 126
 fn forbids(condition: Condition) -> Condition { Condition { ..condition, is_wanted: false } }
 
 fn judged(moves: Str, conditions: [Condition]) -> Text {
-  Verdict { is_right, marks } = verdict(drill(moves), conditions)
+  Verdict { is_right, marks } = verdict(arranged(moves), conditions)
   players = marks.map(mark => "{mark.player.name}={mark.role.name}").join(" ")
   "{if is_right { "right" } else { "wrong" }}: {players}"
 }
@@ -158,6 +158,15 @@ test "verdicts match the model" (steps: [(Step, Step); 22], holder: Player, mete
 }
 
 // ## Every player that's pointed out
+
+fn draw_conditions(edit rng: random.Rng) -> List<Condition> {
+  List.filled_by(1 + rng.below(3), _ => Condition {
+    is_wanted: rng.below(2) == 0,
+    measure: Measure.all[rng.below(Measure.all.size)],
+    direction: Direction.all[rng.below(Direction.all.size)],
+    range: [0, 30, 50, 100, 200, 1260][rng.below(6)],
+  })
+}
 
 // Compares a drawn position's verdicts with the model's, and returns them.
 fn compare_verdicts(seed: u64) -> List<Verdict> {

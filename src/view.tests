@@ -1,10 +1,10 @@
-import ./drills { drill }
+import ./positions { arranged }
 
 // Reads a line's positions back, by sending them as a MOVE.
 fn read_back(line: Str, heading: Str) -> Position {
   pieces = line.strip_prefix(heading) else panic("{line} doesn't begin with {heading}")
   expect pieces.words().count() == 23
-  drill(pieces.replace("=", " ").replace(",", " "))
+  arranged(pieces.replace("=", " ").replace(",", " "))
 }
 
 test "BOARD and AT read back as the position that was judged" (position: Position) {
@@ -24,7 +24,7 @@ test "every coordinate is written and read as its meters" {
   for tenths in -525..=525 {
     meters = "{F64(tenths) / 10.0}"
     expect meters_text(tenths) == meters
-    expect drill("ball 0 {meters}").ball.y == tenths
+    expect arranged("ball 0 {meters}").ball.y == tenths
   }
 }
 

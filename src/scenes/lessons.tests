@@ -2,12 +2,12 @@
 import random
 import server/scenarios { close, power_loss, start }
 import ../conditions
-import ../drills { scatter }
 import ../judge
 import ../main { join, join_as_tutor, receive, send, with_server }
 import ../measure { Mark }
 import ../model
 import ../pitch { Player, Point, Position }
+import ../positions { scatter }
 
 with scenarios
 

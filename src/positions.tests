@@ -1,11 +1,10 @@
-// Positions for the tests.
+// Makes positions for other tests.
 import random
-import ./judge { Condition, Direction, Measure }
 import ./pitch { Player, Point, Position }
 import ./request
 
 // Starts with everyone out of the way in their own goal, and then makes these moves.
-pub fn drill(moves: Str) -> Position {
+pub fn arranged(moves: Str) -> Position {
   var position = pitch.kickoff()
   for player in Player.all {
     position.place(:player(player), Point {
@@ -45,12 +44,3 @@ pub fn scatter(edit rng: random.Rng) -> Position {
 }
 
 fn spread(edit rng: random.Rng, limit: Int) -> Int { rng.below(2 * limit + 1) - limit }
-
-pub fn draw_conditions(edit rng: random.Rng) -> List<Condition> {
-  List.filled_by(1 + rng.below(3), _ => Condition {
-    is_wanted: rng.below(2) == 0,
-    measure: Measure.all[rng.below(Measure.all.size)],
-    direction: Direction.all[rng.below(Direction.all.size)],
-    range: [0, 30, 50, 100, 200, 1260][rng.below(6)],
-  })
-}
