@@ -86,50 +86,24 @@ expect directions(:home, 100, -99, 0) == "left"
 expect directions(:home, 300, 10, 0) == "left"
 expect directions(:home, 0, 300, 0) == "right"
 
-// ## A plain model, written from README.md's words
+// ## Against the plain model in src/model.tests
+
+// Returns a verdict, once it and its players have been compared with the model's.
+fn compared_verdict(position: Position, conditions: [Condition]) -> Verdict {
+  found = verdict(position, conditions)
+  expect found == model.verdict(position, conditions)
+  expect fits(position, conditions) == found.is_right
+  found
+}
 
 type Step = Int where -6 <= it <= 6
 
-// Turns a point so that the team attacks toward +y, and gives it in meters.
-fn facing(team: Team, point: Point) -> (F64, F64) {
-  scale = if team is :home { 10.0 } else { -10.0 }
-  (F64(point.x) / scale, F64(point.y) / scale)
-}
-
-fn model_meets(position: Position, holder: Player, condition: Condition, player: Player) -> Bool {
-  (from_x, from_y) = facing(holder.team, position.at(holder))
-  (x, y) = facing(holder.team, position.at(player))
-  (_, ball_y) = facing(holder.team, position.ball)
-  degrees = (x - from_x).atan2(y - from_y).to_degrees()
-  distance = (x - from_x).hypot(y - from_y)
-  faces = match condition.direction {
-    :anywhere => true
-    :left => -135.001 < degrees < -44.999
-    :right => 44.999 < degrees < 135.001
-    :ahead => distance > 0.0 and degrees.abs() < 45.001
-    :behind => distance > 0.0 and degrees.abs() > 134.999
-    :across => x * from_x < 0.0 and (x - from_x).abs() >= 20.0
-  }
-
-  opponents = Player.all.filter(other => other.team != holder.team)
-  depths =
-    opponents.map(other => facing(holder.team, position.at(other)).1).sorted_by(depth => -depth)
-  is_offside = y > 0.0 and y > ball_y and y > depths[1]
-  is_teammate = player != holder and not opponents.has(player)
-
-  // It has its own model.
-  is_blocked = opponents.any(other => measure.blocks(position, other, player))
-  counts = match condition.measure {
-    :pressure => opponents.has(player)
-    :open => is_teammate and not is_offside and not is_blocked
-    :offside => is_teammate and is_offside
-  }
-
-  counts and faces and distance <= F64(condition.range) / 10.0 + 1e-9
-}
-
 // The players stand on a coarse grid, so that they're often level or on a diagonal.
-test "verdicts match the model" (steps: [(Step, Step); 22], holder: Player, meters: Step) {
+test "each measure and direction matches the model" (
+  steps: [(Step, Step); 22],
+  holder: Player,
+  meters: Step,
+) {
   var position = pitch.kickoff()
   for player in Player.all {
     (x, y) = steps[Int(player)]
@@ -142,22 +116,14 @@ test "verdicts match the model" (steps: [(Step, Step); 22], holder: Player, mete
     return
   }
 
+  expect measure.carrier(position) == holder
   for kind in Measure.all {
     for direction in Direction.all {
-      condition = wants(kind, direction, 80 * meters.abs())
-      met_by = Player.all.filter(player => model_meets(position, holder, condition, player))
-      found = verdict(position, [condition])
-      expect found.is_right == not met_by.is_empty()
-      expect fits(position, [forbids(condition)]) == met_by.is_empty()
-      if found.is_right {
-        shown = found.marks.filter(mark => mark.role is :pressing | :open | :offside)
-        expect shown.map(mark => mark.player) == met_by
-      }
+      wanted = wants(kind, direction, 80 * meters.abs())
+      for condition in [wanted, forbids(wanted)] { _ = compared_verdict(position, [condition]) }
     }
   }
 }
-
-// ## Every player that's pointed out
 
 fn draw_conditions(edit rng: random.Rng) -> List<Condition> {
   List.filled_by(1 + rng.below(3), _ => Condition {
@@ -169,26 +135,20 @@ fn draw_conditions(edit rng: random.Rng) -> List<Condition> {
 }
 
 // Compares a drawn position's verdicts with the model's, and returns them.
-fn compare_verdicts(seed: u64) -> List<Verdict> {
+fn drawn_verdicts(seed: u64) -> List<Verdict> {
   var rng = random.new(seed)
   position = scatter(edit rng)
-  List.filled_by(8, _ => {
-    conditions = draw_conditions(edit rng)
-    found = verdict(position, conditions)
-    expect found == model.verdict(position, conditions)
-    expect fits(position, conditions) == found.is_right
-    found
-  })
+  List.filled_by(8, _ => compared_verdict(position, draw_conditions(edit rng)))
 }
 
 test "right and wrong verdicts point out the model's players" (seed: u64) {
-  _ = compare_verdicts(seed)
+  _ = drawn_verdicts(seed)
 }
 
 test "the model is compared on every role, for both teams and both outcomes" {
   var seen = Set<(Int, Bool, Int)>()
   for seed in 0..300 {
-    for found in compare_verdicts(u64(seed)) {
+    for found in drawn_verdicts(u64(seed)) {
       for mark in found.marks {
         seen.add((Int(found.marks[0].player.team), found.is_right, Int(mark.role)))
       }
