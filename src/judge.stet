@@ -73,8 +73,9 @@ fn reasons_from(
   }
 
   if holds(position, carrier, condition) != is_right { return [] }
+  finding = finding_for(position, carrier, condition)
   Player.all.flat_map(
-    player => measure.mark(player, part_played(position, carrier, condition, player))
+    player => measure.mark(player, part_played(position, carrier, condition, finding, player))
   )
 }
 
@@ -134,56 +135,72 @@ fn lies(direction: Direction, team: Team, from: Point, to: Point) -> Bool {
 
 // ## The players who decided a condition
 
-// Points out the players who meet the condition. If none does, it shows why not.
-fn part_played(position: Position, carrier: Player, condition: Condition, player: Player) -> Role? {
-  claim if result is some(role) { measure.is_true_of(position, carrier, Mark { player, role }) }
-  claim if result is some(:distant) { is_only_too_far(position, carrier, condition, player) }
+// Whether anyone meets a condition, and if not, why not. It's the same for a `no` condition.
+type Finding =
+  | met                 // Someone meets it.
+  | unmet_in_range      // Someone's in its direction and range, but none of those counts.
+  | only_too_far        // Nobody's in range, and someone who's further away would count.
+  | unmet_at_any_range  // Nobody's in range, and none of those further away would count.
+  | nobody_there        // Nobody's in its direction at all.
 
-  if not is_zone_empty(position, carrier, condition) {
-    return part_in_zone(position, carrier, condition, player)
-  }
+fn finding_for(position: Position, carrier: Player, condition: Condition) -> Finding {
+  if is_met(position, carrier, condition) { return :met }
+  if not is_zone_empty(position, carrier, condition) { return :unmet_in_range }
 
   // Nobody is in range, and that's only to blame if someone would count without it.
   unlimited = without_range(condition)
-  if is_met(position, carrier, unlimited) {
-    return if is_nearest(position, carrier, unlimited, player) { :distant } else { none }
-  }
-
-  if is_zone_empty(position, carrier, unlimited) { return none }
-  part_in_zone(position, carrier, unlimited, player)
+  if is_met(position, carrier, unlimited) { return :only_too_far }
+  if is_zone_empty(position, carrier, unlimited) { :nobody_there } else { :unmet_at_any_range }
 }
 
 fn without_range(condition: Condition) -> Condition {
   Condition { ..condition, range: pitch.max_length }
 }
 
-// A player's part in a condition that has someone in its direction and range.
-fn part_in_zone(
+// Returns one player's role in what was found about a condition.
+fn part_played(
+  position: Position,
+  carrier: Player,
+  condition: Condition,
+  finding: Finding,
+  player: Player,
+) -> Role? {
+  spec is_found = finding == finding_for(position, carrier, condition)
+  claim if is_found and result is some(role) {
+    measure.is_true_of(position, carrier, Mark { player, role })
+  }
+
+  claim if is_found and result is some(:distant) {
+    is_only_too_far(position, carrier, condition, player)
+  }
+
+  unlimited = without_range(condition)
+  match finding {
+    :nobody_there => none
+    :only_too_far => if is_nearest(position, carrier, unlimited, player) { :distant } else { none }
+    _ if shows_offside_line(position, carrier, condition, player) => :offside_line
+    :met if meets(position, carrier, condition, player) => role_for(condition.measure)
+    :met => none
+    :unmet_in_range => shortfall(position, carrier, condition, player)
+    :unmet_at_any_range => shortfall(position, carrier, unlimited, player)
+  }
+}
+
+// A condition about offside points out whoever holds the line, as well as the teammates.
+fn shows_offside_line(
   position: Position,
   carrier: Player,
   condition: Condition,
   player: Player,
-) -> Role? {
-  claim if result is some(role) { measure.is_true_of(position, carrier, Mark { player, role }) }
-  claim result is not some(:distant)
+) -> Bool {
+  condition.measure is :offside and measure.holds_offside_line(position, carrier.team, player)
+}
 
-  if condition.measure is :offside and measure.holds_offside_line(position, carrier.team, player) {
-    return :offside_line
-  }
-
-  if meets(position, carrier, condition, player) {
-    return match condition.measure {
-      :pressure => :pressing
-      :open => :open
-      :offside => :offside
-    }
-  }
-
-  if is_met(position, carrier, condition) {
-    none
-  } else {
-    shortfall(position, carrier, condition, player)
-  }
+// The role of a player who meets a condition.
+table role_for(kind: Measure) -> Role {
+  :pressure => :pressing
+  :open     => :open
+  :offside  => :offside
 }
 
 fn is_zone_empty(position: Position, carrier: Player, condition: Condition) -> Bool {

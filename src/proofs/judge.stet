@@ -62,19 +62,30 @@ proof fn mirror_keeps_reasons(
   spec swapped = swap_sides(condition)
   claim reasons_from(a, carrier, condition, is_right) == reasons_from(b, carrier, swapped, is_right)
 
+  spec finding = finding_for(a, carrier, condition)
   mirror_keeps_condition(a, b, carrier, condition)
+  mirror_keeps_finding(a, b, carrier, condition)
   prove every player: Player {
-    part_played(a, carrier, condition, player) == part_played(b, carrier, swapped, player)
+    part_played(a, carrier, condition, finding, player)
+      == part_played(b, carrier, swapped, finding, player)
   } by {
-    mirror_keeps_part(a, b, carrier, condition, player)
+    mirror_keeps_part(a, b, carrier, condition, finding, player)
   }
 
   flat_map_same(
     Player.all,
-    player => measure.mark(player, part_played(a, carrier, condition, player)),
+    player => measure.mark(player, part_played(a, carrier, condition, finding, player)),
     Player.all,
-    player => measure.mark(player, part_played(b, carrier, swapped, player)),
+    player => measure.mark(player, part_played(b, carrier, swapped, finding, player)),
   )
+}
+
+proof fn mirror_keeps_finding(a: Position, b: Position, carrier: Player, condition: Condition) {
+  require are_mirrored(a, b)
+  claim finding_for(a, carrier, condition) == finding_for(b, carrier, swap_sides(condition))
+
+  mirror_keeps_condition(a, b, carrier, condition)
+  mirror_keeps_condition(a, b, carrier, without_range(condition))
 }
 
 proof fn mirror_keeps_part(
@@ -82,35 +93,19 @@ proof fn mirror_keeps_part(
   b: Position,
   carrier: Player,
   condition: Condition,
+  finding: Finding,
   player: Player,
 ) {
   require are_mirrored(a, b)
-  claim part_played(a, carrier, condition, player)
-    == part_played(b, carrier, swap_sides(condition), player)
+  claim part_played(a, carrier, condition, finding, player)
+    == part_played(b, carrier, swap_sides(condition), finding, player)
 
   spec unlimited = without_range(condition)
-  mirror_keeps_condition(a, b, carrier, condition)
-  mirror_keeps_condition(a, b, carrier, unlimited)
   mirror_keeps_nearest(a, b, carrier, unlimited, player)
-  mirror_keeps_part_in_zone(a, b, carrier, condition, player)
-  mirror_keeps_part_in_zone(a, b, carrier, unlimited, player)
-}
-
-proof fn mirror_keeps_part_in_zone(
-  a: Position,
-  b: Position,
-  carrier: Player,
-  condition: Condition,
-  player: Player,
-) {
-  require are_mirrored(a, b)
-  claim part_in_zone(a, carrier, condition, player)
-    == part_in_zone(b, carrier, swap_sides(condition), player)
-
-  mirror_keeps_condition(a, b, carrier, condition)
-  mirror_keeps_shortfall(a, b, carrier, condition, player)
-  mirror_keeps_player(a, b, carrier, condition, player)
   measure.mirror_keeps_offside(a, b, carrier.team, player)
+  mirror_keeps_player(a, b, carrier, condition, player)
+  mirror_keeps_shortfall(a, b, carrier, condition, player)
+  mirror_keeps_shortfall(a, b, carrier, unlimited, player)
 }
 
 proof fn mirror_keeps_nearest(
