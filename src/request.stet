@@ -3,7 +3,7 @@ import ./conditions
 import ./pitch { parse_meters, Piece, Player, Point }
 import ./refusal { Refusal }
 import ./state { QuizStep, Rearrangement, Teaching }
-import ./words { key_of, Language, Name, Phrase, Spelling, tidied, VisiblePhrase }
+import ./words { key_of, Language, Name, Phrase, Spelling, VisiblePhrase }
 
 pub type Request =
   | join(Name, Language)
@@ -17,7 +17,7 @@ pub type Request =
   | list_drills
   | list_scores
 
-pub fn is_blank(line: [u8]) -> Bool { content_of(line).is_empty() }
+pub fn is_blank_line(line: [u8]) -> Bool { content_of(line).is_empty() }
 
 // An editor may begin a lesson's file with a byte order mark, and files may be sent in a row.
 fn content_of(line: [u8]) -> [u8] { (line.strip_prefix("\u{feff}") else line).trim() }
@@ -105,9 +105,9 @@ fn parse_ask(arguments: Str) -> Request? {
   }
 }
 
-fn parse_phrase(text: Str) -> Phrase? { Phrase.of(tidied(text)) }
+fn parse_phrase(text: Str) -> Phrase? { Phrase.of(words.trimmed_without_direction_marks(text)) }
 
 fn parse_spelling(text: Str, has_wordless_call: Bool) -> Spelling? {
-  spelling = try Spelling.of(tidied(text))
+  spelling = try Spelling.of(words.trimmed_without_direction_marks(text))
   if words.is_only_punctuation(spelling) and not has_wordless_call { none } else { spelling }
 }

@@ -47,10 +47,12 @@ pub State is store.Tables {
     .key_version(4, by: upgrade_label_apostrophes)
 }
 
-// The first version's keys weren't loosened.
-fn upgrade_call_key(key: Text) -> Text? { words.loosened(key) }
+// The first version's keys kept invisible characters, and the dot of an i.
+fn upgrade_call_key(key: Text) -> Text? { words.without_invisibles_or_i_dots(key) }
 
-fn upgrade_label_key(key: (Text, Language)) -> (Text, Language)? { (words.loosened(key.0), key.1) }
+fn upgrade_label_key(key: (Text, Language)) -> (Text, Language)? {
+  (words.without_invisibles_or_i_dots(key.0), key.1)
+}
 
 // The second version's keys kept the width of their letters.
 fn upgrade_call_width(key: Text) -> Text? { words.at_usual_width(key) }

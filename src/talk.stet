@@ -58,7 +58,7 @@ pub fn handle_connection(edit connection: listener.Connection, tutors: config.To
     invariant if session.is_tutor { auth_throttle.verify_token_text returned :valid(_) }
 
     line = session.next_line(edit connection)
-    if request.is_blank(line) { continue }
+    if request.is_blank_line(line) { continue }
 
     has_wordless_call = database.state().calls.has("")
     reply = session.run(request.parse(line, has_wordless_call), connection.socket, tutors) catch e {

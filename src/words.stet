@@ -25,7 +25,8 @@ spec fn ends_part(tag: Language, at: Int) -> Bool {
   at == tag.size or (0 <= at < tag.size and tag[at] == '-')
 }
 
-// The words of a call, in any language. This is saved, so it has to allow all that it ever has.
+// A call's words in the club's language, or one of its labels. It needn't have any words, since an
+// emoji may be a label. This is saved, so it has to allow all that it ever has.
 pub type Phrase = Text where is_phrase(it)
 
 // A label that a tutor gives. One that an earlier build saved may be blank.
@@ -36,7 +37,7 @@ pub type VisiblePhrase = Phrase where it.char_list().any(is_visible)
 pub type Spelling = Text where is_spelling(it)
 
 // Drops the direction marks that pasted text often has, and then the space at either end.
-pub fn tidied(typed: Str) -> Text {
+pub fn trimmed_without_direction_marks(typed: Str) -> Text {
   var kept = ""
   for c in typed.chars {
     if not is_direction_mark(c) { kept.push_char(c) }
@@ -55,15 +56,15 @@ fn is_direction_mark(c: Char) -> Bool {
 pub fn key_of(phrase: Str) -> Text {
   var letters = ""
   for c in phrase.chars {
-    if not is_blank(c) and not unicode.is_punctuation_or_symbol(c) { letters.push_char(c) }
+    if not is_space(c) and not unicode.is_punctuation_or_symbol(c) { letters.push_char(c) }
   }
 
-  without_apostrophes(at_usual_width(loosened(unicode.name_key(letters))))
+  without_apostrophes(at_usual_width(without_invisibles_or_i_dots(unicode.name_key(letters))))
 }
 
 // Drops what name_key tells apart and a learner can't: invisible characters, and the dot of an i.
 // Turkish pairs i with İ and ı with I, while English pairs i with I, so all four have to be one.
-pub fn loosened(name_key: Str) -> Text {
+pub fn without_invisibles_or_i_dots(name_key: Str) -> Text {
   var visible = ""
   for c in name_key.chars {
     if not unicode.is_default_ignorable(c) { visible.push_char(c) }
@@ -72,12 +73,12 @@ pub fn loosened(name_key: Str) -> Text {
   unicode.nfc(unicode.nfd(visible).replace("ı", "i").replace("i\u{307}", "i"))
 }
 
-// This step follows the loosening, so that it also upgrades a key that was saved without it.
-pub fn at_usual_width(loosened_key: Str) -> Text {
-  if not loosened_key.char_list().any(is_width_form) { return loosened_key }
+// This step follows the one above, so that it also upgrades a key that was saved without it.
+pub fn at_usual_width(visible_key: Str) -> Text {
+  if not visible_key.char_list().any(is_width_form) { return visible_key }
 
   var usual = ""
-  for c in loosened_key.replace("ｉ\u{307}", "ｉ").chars { usual.add(usual_form(c)) }
+  for c in visible_key.replace("ｉ\u{307}", "ｉ").chars { usual.add(usual_form(c)) }
 
   unicode.nfc(usual)  // This joins each voicing mark or accent to its letter.
 }
@@ -90,7 +91,7 @@ pub fn without_apostrophes(usual_key: Str) -> Text {
   }
 
   // One may have stood between a letter and its accent.
-  if letters.size == usual_key.size { letters } else { loosened(letters) }
+  if letters.size == usual_key.size { letters } else { without_invisibles_or_i_dots(letters) }
 }
 
 // Unicode files these under letters, but they look like punctuation.
@@ -112,10 +113,10 @@ fn usual_form(c: Char) -> Text {
   hangul_letters.get(plain) else plain
 }
 
-fn is_phrase(text: Str) -> Bool { text.size <= max_phrase_size and is_wording(text) }
+fn is_phrase(text: Str) -> Bool { text.size <= max_phrase_size and is_showable(text) }
 
 fn is_spelling(text: Str) -> Bool {
-  text.char_list().sum(usual_size) <= max_phrase_size and is_wording(text)
+  text.char_list().sum(usual_size) <= max_phrase_size and is_showable(text)
 }
 
 // Symbols and spaces count as punctuation here, but a character that can't be seen doesn't.
@@ -132,19 +133,20 @@ fn usual_size(c: Char) -> Int {
   }
 }
 
-fn is_wording(text: Str) -> Bool {
+// It fits in one field of a line, and isn't only spaces.
+fn is_showable(text: Str) -> Bool {
   chars = text.char_list()
-  chars.all(is_safe_to_show) and not chars.all(is_blank)
+  chars.all(is_safe_to_show) and not chars.all(is_space)
 }
 
 // Unicode calls an empty Braille cell and a null notehead symbols, but they're drawn as nothing.
 fn is_visible(c: Char) -> Bool {
-  not (is_blank(c) or unicode.is_default_ignorable(c) or c is '\u{2800}' | '\u{1d159}')
+  not (is_space(c) or unicode.is_default_ignorable(c) or c is '\u{2800}' | '\u{1d159}')
 }
 
 fn is_name(text: Str) -> Bool {
   1 <= text.size <= max_name_size
-    and text.char_list().all(c => is_safe_to_show(c) and not is_blank(c))
+    and text.char_list().all(c => is_safe_to_show(c) and not is_space(c))
 }
 
 fn is_language(text: Str) -> Bool {
@@ -153,7 +155,7 @@ fn is_language(text: Str) -> Bool {
 
 fn is_safe_to_show(c: Char) -> Bool { not c.is_unsafe_to_print() and c is not '|' | '=' }
 
-fn is_blank(c: Char) -> Bool { unicode.trim("{c}").is_empty() }
+fn is_space(c: Char) -> Bool { unicode.trim("{c}").is_empty() }
 
 expect Name.of("Müller") is not none
 expect Name.of(each("", "a b", "a\u{a0}b", "a|b", "a\rb", "a\u{202e}b", "a".repeat(65))) is none

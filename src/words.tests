@@ -110,12 +110,12 @@ test "any character but a space makes a phrase, as saved ones rely on" {
   for code in 0..=0x10ffff {
     c = Char.of(u32(code)) else continue
     if not is_safe_to_show(c) { continue }
-    expect is_phrase("{c}") == not is_blank(c)
+    expect is_phrase("{c}") == not is_space(c)
 
     // U+0374 is another code for U+02B9.
     is_apostrophe = c is '\u{2b9}'..='\u{2bf}' | '\u{374}'
     expect is_only_punctuation("{c}")
-      == (is_blank(c) or unicode.is_punctuation_or_symbol(c) or is_apostrophe)
+      == (is_space(c) or unicode.is_punctuation_or_symbol(c) or is_apostrophe)
     expect usual_size(c) <= c.utf8_size()  // So no call's phrase is too long to be a spelling.
   }
 }
