@@ -3,7 +3,7 @@ import ./conditions
 import ./pitch { parse_meters, Piece, Player, Point }
 import ./refusal { Refusal }
 import ./state { QuizStep, Rearrangement, Teaching }
-import ./words { key_of, Language, Name, Phrase, Spelling, VisiblePhrase }
+import ./words { Language, Name, Phrase, Spelling, VisiblePhrase }
 
 pub type Request =
   | join(Name, Language)
@@ -22,8 +22,26 @@ pub fn is_blank_line(line: [u8]) -> Bool { content_of(line).is_empty() }
 // An editor may begin a lesson's file with a byte order mark, and files may be sent in a row.
 fn content_of(line: [u8]) -> [u8] { (line.strip_prefix("\u{feff}") else line).trim() }
 
-// Punctuation alone is refused as a call's name, unless an earlier build saved a call like that.
-pub fn parse(line: [u8], has_wordless_call: Bool = false) -> Request {
+// Punctuation alone is malformed where a call should be, so that refusal comes before any other.
+pub fn parse(line: [u8]) -> Request {
+  request = parse_allowing_punctuation(line)
+  if spelling_in(request) is some(spelling) and words.is_only_punctuation(spelling) {
+    fail Refusal.bad_arguments
+  }
+
+  request
+}
+
+// Returns the phrase by which a request finds a call.
+fn spelling_in(request: Request) -> read Spelling? {
+  match request {
+    :shout(_, spelling) | :teach(:label(spelling, _, _)) | :teach(:drop(spelling)) => spelling
+    else => none
+  }
+}
+
+// Here a call may be looked for by punctuation alone, though it can't be defined that way.
+pub fn parse_allowing_punctuation(line: [u8]) -> Request {
   (verb, rest) = content_of(line).cut(' ')
   arguments = (rest else []).utf8() else fail Refusal.bad_arguments
   request: Request? = match verb.upper_ascii().utf8_lossy() {
@@ -31,13 +49,13 @@ pub fn parse(line: [u8], has_wordless_call: Bool = false) -> Request {
     "MOVE" => parse_move(arguments)
     "MIRROR" => if arguments.is_blank() { :rearrange(:mirror) } else { none }
     "RESET" => if arguments.is_blank() { :rearrange(:reset) } else { none }
-    "SHOUT" => parse_shout(arguments, has_wordless_call)
+    "SHOUT" => parse_shout(arguments)
     "EXPLAIN" => arguments.trim().to_int().map(board => :explain(board))
     "CALLS" => if arguments.is_blank() { :list_calls } else { none }
     "TUTOR" => :tutor(arguments.trim())
     "DEFINE" => parse_define(arguments)
-    "LABEL" => parse_label(arguments, has_wordless_call)
-    "DROP" => parse_spelling(arguments, has_wordless_call).map(phrase => :teach(:drop(phrase)))
+    "LABEL" => parse_label(arguments)
+    "DROP" => parse_spelling(arguments).map(phrase => :teach(:drop(phrase)))
     "SAVE" => Name.of(arguments.trim()).map(drill => :quiz(:save(drill)))
     "FORGET" => Name.of(arguments.trim()).map(drill => :quiz(:forget(drill)))
     "DRILLS" => if arguments.is_blank() { :list_drills } else { none }
@@ -77,24 +95,23 @@ fn parse_point(x: Str, y: Str) -> Point? {
   Point { x: try pitch.X.of(try parse_meters(x)), y: try pitch.Y.of(try parse_meters(y)) }
 }
 
-fn parse_shout(arguments: Str, has_wordless_call: Bool) -> Request? {
+fn parse_shout(arguments: Str) -> Request? {
   (board, phrase) = arguments.trim().cut(' ')
-  :shout(try board.to_int(), try parse_spelling(try phrase, has_wordless_call))
+  :shout(try board.to_int(), try parse_spelling(try phrase))
 }
 
 fn parse_define(arguments: Str) -> Request? {
-  (phrase, definition) = arguments.cut('=')
-  if key_of(phrase) == "" { return none }  // An emoji may be a label, but a call needs words.
-  :teach(:define(try parse_phrase(phrase), try conditions.parse(try definition)))
+  (typed, definition) = arguments.cut('=')
+  phrase = try parse_phrase(typed)
+  if not words.has_words(phrase) { return none }
+  :teach(:define(phrase, try conditions.parse(try definition)))
 }
 
-fn parse_label(arguments: Str, has_wordless_call: Bool) -> Request? {
+fn parse_label(arguments: Str) -> Request? {
   (language, rest) = arguments.trim().cut(' ')
   (phrase, label) = (try rest).cut('=')
   visible = try VisiblePhrase.of(try parse_phrase(try label))
-  :teach(
-    :label(try parse_spelling(phrase, has_wordless_call), try parse_language(language), visible)
-  )
+  :teach(:label(try parse_spelling(phrase), try parse_language(language), visible))
 }
 
 fn parse_ask(arguments: Str) -> Request? {
@@ -107,7 +124,6 @@ fn parse_ask(arguments: Str) -> Request? {
 
 fn parse_phrase(text: Str) -> Phrase? { Phrase.of(words.trimmed_without_direction_marks(text)) }
 
-fn parse_spelling(text: Str, has_wordless_call: Bool) -> Spelling? {
-  spelling = try Spelling.of(words.trimmed_without_direction_marks(text))
-  if words.is_only_punctuation(spelling) and not has_wordless_call { none } else { spelling }
+fn parse_spelling(text: Str) -> Spelling? {
+  Spelling.of(words.trimmed_without_direction_marks(text))
 }

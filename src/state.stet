@@ -68,6 +68,10 @@ fn upgrade_label_apostrophes(key: (Text, Language)) -> (Text, Language)? {
   (words.without_apostrophes(key.0), key.1)
 }
 
+// Earlier builds could save a call that now counts as having no words, and its key upgrades to the
+// empty one. It's kept until it's dropped, and no new one can be defined.
+pub fn State.has_wordless_call(self) -> Bool { @calls.has("") }
+
 pub fn State.new() -> State { State {} }
 
 pub const database = saved_state.Database<State>.new()

@@ -60,8 +60,7 @@ pub fn handle_connection(edit connection: listener.Connection, tutors: config.To
     line = session.next_line(edit connection)
     if request.is_blank_line(line) { continue }
 
-    has_wordless_call = database.state().calls.has("")
-    reply = session.run(request.parse(line, has_wordless_call), connection.socket, tutors) catch e {
+    reply = session.run(parse_request(line), connection.socket, tutors) catch e {
       match e {
         // Each guess at a token costs a new connection.
         Refusal(:bad_token) => return connection.send("ERR bad_token\n")
@@ -80,6 +79,14 @@ pub fn handle_connection(edit connection: listener.Connection, tutors: config.To
 fn join(line: [u8]) -> Session {
   :join(name, language) = request.parse(line) else fail Refusal.join_first
   Session { name, language, shouts_heard: database.state().shout_count }
+}
+
+// A refused line gets a second try while the club has a call that only punctuation can name.
+fn parse_request(line: [u8]) -> Request {
+  request.parse(line) catch refusal {
+    if not database.state().has_wordless_call() { fail refusal }
+    request.parse_allowing_punctuation(line)
+  }
 }
 
 // Keeps the client up to date until it sends a line. One that's slow skips to the latest board.

@@ -62,6 +62,15 @@ pub fn key_of(phrase: Str) -> Text {
   without_apostrophes(at_usual_width(without_invisibles_or_i_dots(unicode.name_key(letters))))
 }
 
+// A call needs words, since all phrases without any have the same key.
+pub fn has_words(phrase: Str) -> Bool { key_of(phrase) != "" }
+
+// It has no words, and no invisible character either. The first build took those for letters, so
+// it could save a call of only emoji such as ➡️, and such a spelling is still looked up.
+pub fn is_only_punctuation(spelling: Str) -> Bool {
+  not has_words(spelling) and not spelling.char_list().any(unicode.is_default_ignorable)
+}
+
 // Drops what name_key tells apart and a learner can't: invisible characters, and the dot of an i.
 // Turkish pairs i with İ and ı with I, while English pairs i with I, so all four have to be one.
 pub fn without_invisibles_or_i_dots(name_key: Str) -> Text {
@@ -117,11 +126,6 @@ fn is_phrase(text: Str) -> Bool { text.size <= max_phrase_size and is_showable(t
 
 fn is_spelling(text: Str) -> Bool {
   text.char_list().sum(usual_size) <= max_phrase_size and is_showable(text)
-}
-
-// Symbols and spaces count as punctuation here, but a character that can't be seen doesn't.
-pub fn is_only_punctuation(text: Str) -> Bool {
-  key_of(text) == "" and not text.char_list().any(unicode.is_default_ignorable)
 }
 
 fn usual_size(c: Char) -> Int {
