@@ -1,4 +1,5 @@
-// The stored data, and the changes that can be made to it.
+// The stored data, and the changes to the board, the calls and the shouts. Its parts have the rest:
+// choosing a label, drills and questions, the rules for every change, and upgrading old data.
 part labels, quiz, rules, upgrades, proofs/state
 
 import server/saved_state
@@ -9,6 +10,8 @@ import ./pitch { are_mirrored, Piece, Point, Position }
 import ./refusal { Refusal }
 import ./words { covers, key_of, Language, Name, Phrase, share_parts, Spelling, VisiblePhrase }
 
+// The claims and the rules write out each limit, here and in the parts, instead of using its
+// constant. That way a slip in a constant breaks a proof, and doesn't change the claim with it.
 const max_calls = 200
 const max_labels_per_call = 100
 const shouts_kept = 1000  // for clients that are slow to read them
