@@ -158,7 +158,8 @@ pub type Role =
 // A player that the board points out, and why.
 pub data Mark { player: Player, role: Role }
 
-// What a role says of a player, whichever call it explains.
+// What a role says of a player, whichever call it explains. A range belongs to a condition, so this
+// says little of `distant`. The real claim is on `verdict`, by is_only_too_far in src/judge.stet.
 pub spec fn is_true_of(position: Position, holder: Player, mark: Mark) -> Bool {
   player = mark.player
   is_opponent = player.team != holder.team

@@ -6,7 +6,9 @@ const max_scored_names = 500
 
 data Drill { position: Position }
 
-// Turns are numbered from 1, in the order of answering.
+// Turns are numbered from 1, in the order of answering. Of the verdict, only `is_right` is ever
+// read. Its players are still saved, so that the saved form stays the same, but an earlier build
+// may have chosen them by an older rule. So the reveal points them out afresh.
 data Answer { turn: Int, phrase: Phrase, verdict: Verdict }
 
 pub data Score { right: Int, answered: Int }
@@ -168,7 +170,7 @@ fn State.reveal_answers(edit self) {
 
     verdict = @verdict_to_show(answer)
     @announce(Shout { learner, phrase: answer.phrase, board: @board, verdict })
-    @add_to_score(learner, answer.verdict)
+    @add_to_score(learner, answer.verdict.is_right)
   }
 
   @answers.clear()
@@ -176,10 +178,11 @@ fn State.reveal_answers(edit self) {
   @publish(@board.position)
 }
 
-// The players are pointed out afresh, since an earlier build may have chosen those that were saved.
+// Returns the outcome that was saved, with the players that a shout would get now.
 fn State.verdict_to_show(self, answer: Answer) -> Verdict {
   call = @calls.get(key_of(answer.phrase)) else panic("no call is dropped during a question")
-  Verdict { ..answer.verdict, marks: judge.verdict(@board.position, call.conditions).marks }
+  marks = judge.verdict(@board.position, call.conditions).marks
+  Verdict { is_right: answer.verdict.is_right, marks }
 }
 
 // The answers become the next verdicts, of which 1,000 are kept, and each is scored.
@@ -215,10 +218,10 @@ fn State.scored_name_count(self) -> Int {
   @scores.size() + @answers.all().keys().count(learner => not @scores.has(learner))
 }
 
-fn State.add_to_score(edit self, learner: Name, verdict: Verdict) {
+fn State.add_to_score(edit self, learner: Name, is_right: Bool) {
   var score = @scores.get(learner) else Score { right: 0, answered: 0 }
   score.answered += 1
-  if verdict.is_right { score.right += 1 }
+  if is_right { score.right += 1 }
   @scores.put(learner, score)
 }
 

@@ -88,7 +88,7 @@ test "a question's board, its answers and the scores can't change until the reve
   expect not is_allowed_in_question(
     state => _ = state.answers.update("ana", (edit answer) => answer.turn = 2)
   )
-  expect not is_allowed_in_question(state => state.add_to_score("ana", right))
+  expect not is_allowed_in_question(state => state.add_to_score("ana", true))
 }
 
 test "during a question, no board's verdict can be shown" {

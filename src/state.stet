@@ -211,20 +211,20 @@ pub fn State.fitting_calls(self) -> List<Call> {
 // If it answers the open question, the verdict waits for the reveal, and this returns none. Any
 // other board is refused until then, since it may have the same position.
 pub fn State.shout(edit self, learner: Name, seen: Board, phrase: Spelling) -> Verdict? {
-  spec is_answer = old @is_asking
+  spec was_asking = old @is_asking
   spec call_known = (old @calls).get(key_of(phrase))
 
   // During a question, a shout for any other board is refused, whatever its words.
-  claim if is_answer and seen.number != old @board.number { fails Refusal.question_open }
+  claim if was_asking and seen.number != old @board.number { fails Refusal.question_open }
 
   // The current position plays no part, and the call is no newer than the board that was seen.
   claim succeeds
     == (call_known is some(known)
       and known.since <= seen.number
-      and (not is_answer or (seen.number == old @board.number and (old self).may_answer(learner))))
+      and (not was_asking or (seen.number == old @board.number and (old self).may_answer(learner))))
 
   // What's kept for everyone is that same board and verdict, under the next number.
-  claim if succeeds and not is_answer {
+  claim if succeeds and not was_asking {
     call_known is some(known)
       and result is some(given)
       and given == judge.verdict(seen.position, known.conditions)
@@ -234,7 +234,7 @@ pub fn State.shout(edit self, learner: Name, seen: Board, phrase: Spelling) -> V
   }
 
   // An answer gets the same verdict, which is only kept under its name, and takes the next turn.
-  claim if succeeds and is_answer {
+  claim if succeeds and was_asking {
     result is none
       and call_known is some(known)
       and @answers.row(learner) is some(answer)
@@ -245,8 +245,8 @@ pub fn State.shout(edit self, learner: Name, seen: Board, phrase: Spelling) -> V
   }
 
   // It leaves everything else alone.
-  claim if is_answer { identical(self, State { ..old self, answers: @answers }) }
-  claim if not is_answer {
+  claim if was_asking { identical(self, State { ..old self, answers: @answers }) }
+  claim if not was_asking {
     identical(self, State { ..old self, shouts: @shouts, shout_count: @shout_count })
   }
 
@@ -276,18 +276,10 @@ pub fn State.right_calls(self, seen: Board) -> List<Call> {
     )
   }
 
+  // The claim above covers this one, but the proof of explanation_agrees_with_shout needs it.
   claim if succeeds {
     every call in result {
       any key: Text { @calls.row(key) == call }
-    }
-  }
-
-  claim if succeeds {
-    every key: Text {
-      if @calls.row(key) is some(call) {
-        result.has(call)
-          == (call.since <= seen.number and judge.fits(seen.position, call.conditions))
-      }
     }
   }
 

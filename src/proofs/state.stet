@@ -1,4 +1,6 @@
-// A call that a board lists is judged right, and any other wrong, whatever has changed since.
+// A call that a board lists is judged right, and any other wrong, whatever has been moved since.
+// But the shout is refused during a question, or if the call has been dropped or given new
+// conditions since that board. An explanation agrees with the shouts in the same way.
 //
 // State.rules proves that each change keeps the state valid, and that its result follows the state
 // before it. So by the first two lemmas, any state is valid and follows all the earlier ones.
