@@ -1,6 +1,8 @@
 // The stored data, and the changes to the board, the calls and the shouts. Its parts have the rest:
-// choosing a label, drills and questions, the rules for every change, and upgrading old data.
-part labels, quiz, rules, upgrades, proofs/state
+// upgrading old data, choosing a label, drills and questions, and the rules for every change.
+//
+// Keep upgrades before rules, or `stet accept` takes the rules for part of the saved form.
+part upgrades, labels, quiz, rules, proofs/state
 
 import server/saved_state
 import server/store
