@@ -62,9 +62,11 @@ proof fn mirror_keeps_reasons(
   spec swapped = swap_sides(condition)
   claim reasons_from(a, carrier, condition, is_right) == reasons_from(b, carrier, swapped, is_right)
 
-  spec finding = finding_for(a, carrier, condition)
+  // The condition holds in both or in neither, and for the same reason.
   mirror_keeps_condition(a, b, carrier, condition)
   mirror_keeps_finding(a, b, carrier, condition)
+
+  spec finding = finding_for(a, carrier, condition)
   prove every player: Player {
     part_played(a, carrier, condition, finding, player)
       == part_played(b, carrier, swapped, finding, player)
